@@ -1,0 +1,24 @@
+# Notes
+
+## Open questions
+- **Should the output queue have a limit?** SPEC.md gives none, and every ping is owed its reply, so
+  it has none. A peer that pings and never reads makes it grow, unless the daemon stops reading from
+  that peer until the queue has drained.
+- **Should the library write the daemon's own frames?** SPEC.md only speaks of replies, so it
+  doesn't. A daemon that sends a closing frame of its own has to stop draining the queue, or the
+  peer's answer would be answered with a second one.
+
+## Rules that must always hold
+1. Every message arrives once, whole, in order and as it was sent, however the bytes were cut up.
+2. A ping between fragments never disturbs the message around it, and its reply carries the same
+   bytes.
+3. An oversized message is refused as soon as its declared lengths show it.
+4. No message is delivered after a closing frame, or after a refusal.
+5. Text that isn't valid UTF-8 is never delivered, and is refused at its first impossible byte.
+6. Replies leave whole and in order, however little of them the socket takes at a time.
+7. Nothing that a peer sends can crash or hang the daemon.
+
+## Other rules
+- Frames are those of RFC 6455, from a client, with no extensions. So a frame that has no mask, or
+  has a reserved bit or opcode, is refused.
+- A length that isn't written in its shortest form is refused, as the RFC forbids it.

@@ -1,0 +1,81 @@
+// Reads the header of a frame that a client sent (RFC 6455, section 5.2).
+
+import ./violation { Violation }
+
+pub const max_header_size = 14
+pub const max_control_size = 125
+
+pub table Opcode | bits: u8 | is_control: Bool {
+  continuation   | 0        | false
+  text           | 1        | false
+  binary         | 2        | false
+  close          | 8        | true
+  ping           | 9        | true
+  pong           | 10       | true
+}
+
+// The mask is in little-endian order, so its low byte goes with the payload's first.
+pub data Header { opcode: Opcode, is_final: Bool, payload_size: Size, mask: u32, size: Size }
+
+pub const final_bit: u8 = 0x80
+const reserved_bits: u8 = 0x70
+const opcode_bits: u8 = 0x0f
+const mask_bit: u8 = 0x80
+const length_bits: u8 = 0x7f
+
+// Reads the header at the start of `bytes`, or returns none if it isn't all there yet. Each field
+// is judged as soon as it's there, without waiting for the rest. `room` is how many more bytes the
+// message may have.
+pub fn read_header(bytes: [u8], is_mid_message: Bool, room: Size) -> Header? fails Violation {
+  first = try bytes.first()
+  opcode = read_opcode(first, is_mid_message)
+
+  second = try bytes.get(1)
+  if (second & mask_bit) == 0 { fail :unmasked }
+  if opcode.is_control and (second & length_bits) > max_control_size { fail :long_control }
+
+  (payload_size, mask_at) = try read_length(bytes, second & length_bits)
+  if not opcode.is_control and payload_size > room { fail :too_big }
+
+  mask = try bytes.le32(mask_at)
+  Header { opcode, is_final: (first & final_bit) != 0, payload_size, mask, size: mask_at + 4 }
+}
+
+fn read_opcode(first: u8, is_mid_message: Bool) -> Opcode fails Violation {
+  if (first & reserved_bits) != 0 { fail :reserved_bits }
+  opcode = opcode_of(first & opcode_bits) else fail :unknown_opcode
+  match opcode {
+    :continuation => if not is_mid_message { fail :stray_continuation }
+    :text | :binary => if is_mid_message { fail :unfinished_message }
+    :close | :ping | :pong => if (first & final_bit) == 0 { fail :fragmented_control }
+  }
+
+  opcode
+}
+
+table opcode_of(bits: u8) -> Opcode? {
+  0    => :continuation
+  1    => :text
+  2    => :binary
+  8    => :close
+  9    => :ping
+  10   => :pong
+  else => none
+}
+
+// Returns the payload's length and the offset just after it, or none if it isn't all there yet.
+fn read_length(bytes: [u8], short_length: u8) -> (Int, Size)? fails Violation {
+  match short_length {
+    126 => {
+      length = try bytes.be16(2)
+      if length < 126 { fail :bad_length }
+      (Int(length), 4)
+    }
+    127 => {
+      length = Int.of(try bytes.be64(2)) else fail :bad_length
+      if length < 1 << 16 { fail :bad_length }
+      (length, 10)
+    }
+    else => (Int(short_length), 2)
+  }
+}

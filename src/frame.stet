@@ -2,7 +2,6 @@
 
 import ./violation { Violation }
 
-pub const max_header_size = 14
 pub const max_control_size = 125
 
 pub table Opcode | bits: u8 | is_control: Bool {

@@ -86,7 +86,7 @@ fn Assembler.begin_frame(edit self, header: frame.Header) {
   if opcode is :binary { @message.begin(:binary) }
 }
 
-fn Assembler.read_payload(edit self, incoming: Incoming, bytes: [u8]) -> Size {
+fn Assembler.read_payload(edit self, incoming: Incoming, bytes: [u8]) -> Size fails Violation {
   piece = bytes.first_items(incoming.remaining)
   if not incoming.opcode.is_control { @message.add(piece, incoming.mask) }
   @incoming = Incoming {
@@ -98,8 +98,9 @@ fn Assembler.read_payload(edit self, incoming: Incoming, bytes: [u8]) -> Size {
   piece.size
 }
 
-fn Assembler.finish_message(edit self, on_message: fn(Kind, [u8])) {
+fn Assembler.finish_message(edit self, on_message: fn(Kind, [u8])) fails Violation {
   kind = @message.kind else panic("no message")
+  if @message.is_mid_character() { fail :invalid_utf8 }
   on_message(kind, @message.bytes)
   @message.clear()
 }

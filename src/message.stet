@@ -1,12 +1,20 @@
-// Joins the fragments of one message.
+// Joins the fragments of one message, and checks its text as it goes.
 
 import ./buffer
 import ./mask
+import ./utf8
+import ./violation { Violation }
 
 pub type Kind = text | binary
 
-// The message that's arriving. Its kind is none between messages.
-pub type Draft { pub readonly kind: Kind? = none, pub readonly bytes: List<u8> = [] }
+// The message that's arriving.
+pub type Draft {
+  // This is none between messages.
+  pub readonly kind: Kind? = none,
+  pub readonly bytes: List<u8> = [],
+  // How many bytes of a text are known to be whole characters.
+  checked: Size = 0,
+}
 
 pub fn Draft.new() -> Draft { Draft {} }
 
@@ -14,11 +22,17 @@ pub fn Draft.begin(edit self, kind: Kind) { @kind = kind }
 
 // Adds the next piece of a fragment. Memory is only taken for bytes that have come, so a peer can't
 // reserve any by declaring a length.
-pub fn Draft.add(edit self, masked: [u8], key: u32) {
+pub fn Draft.add(edit self, masked: [u8], key: u32) fails Violation {
   mask.append_unmasked(edit @bytes, masked, key)
+  if @kind is some(:text) {
+    @checked += utf8.whole_size(@bytes[@checked..]) else fail :invalid_utf8
+  }
 }
+
+pub fn Draft.is_mid_character(self) -> Bool { @kind is some(:text) and @checked < @bytes.size }
 
 pub fn Draft.clear(edit self) {
   @kind = none
+  @checked = 0
   buffer.empty(edit @bytes)
 }

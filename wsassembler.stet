@@ -6,6 +6,7 @@ pub module
 import ./src/frame { Opcode }
 import ./src/mask
 import ./src/message { Draft }
+import ./src/outbox { Outbox }
 import ./src/violation
 
 pub type Kind = message.Kind
@@ -24,6 +25,9 @@ pub type Assembler {
   partial_header: List<u8> = [],
   incoming: Incoming? = none,
   message: Draft = Draft(),
+  // A control frame's payload is kept apart from the message that it may interrupt.
+  control: List<u8> = [],
+  outbox: Outbox = Outbox(),
 }
 
 // Makes an assembler that refuses any message of more than `max_message_size` bytes.
@@ -46,6 +50,18 @@ export fn Assembler.push(edit self, bytes: [u8], on_message: fn(Kind, [u8])) -> 
   @state
 }
 
+// Returns the replies that are waiting to be written to the socket. They're only lent until the
+// assembler is next changed. They grow by no more than about the bytes that are pushed, so to limit
+// them, stop reading from a peer while they're long.
+export fn Assembler.output(self) -> [u8] { @outbox.pending() }
+
+// Drops the first `count` bytes of the output, once the socket has taken them.
+export fn Assembler.consume_output(edit self, count: Size) {
+  require count <= @output().size, "more output was consumed than was waiting"
+
+  @outbox.consume(count)
+}
+
 // Reads as much of one header or payload as it can, and returns how many bytes that took.
 fn Assembler.advance(edit self, bytes: [u8], on_message: fn(Kind, [u8])) -> Size fails Violation {
   used = match @incoming {
@@ -55,7 +71,11 @@ fn Assembler.advance(edit self, bytes: [u8], on_message: fn(Kind, [u8])) -> Size
 
   if @incoming is some(incoming) and incoming.remaining == 0 {
     @incoming = none
-    if incoming.is_final and not incoming.opcode.is_control { @finish_message(on_message) }
+    match incoming.opcode {
+      :continuation | :text | :binary => if incoming.is_final { @finish_message(on_message) }
+      :ping => @outbox.add(:pong, @control)
+      :pong | :close => {}
+    }
   }
 
   used
@@ -82,13 +102,22 @@ fn Assembler.read_header(edit self, bytes: [u8]) -> Size fails Violation {
 fn Assembler.begin_frame(edit self, header: frame.Header) {
   frame.Header { opcode, is_final, payload_size, mask: key, .. } = header
   @incoming = Incoming { opcode, is_final, remaining: payload_size, mask: key }
-  if opcode is :text { @message.begin(:text) }
-  if opcode is :binary { @message.begin(:binary) }
+  match opcode {
+    :text => @message.begin(:text)
+    :binary => @message.begin(:binary)
+    :continuation => {}
+    :close | :ping | :pong => @control.clear()
+  }
 }
 
 fn Assembler.read_payload(edit self, incoming: Incoming, bytes: [u8]) -> Size fails Violation {
   piece = bytes.first_items(incoming.remaining)
-  if not incoming.opcode.is_control { @message.add(piece, incoming.mask) }
+  if incoming.opcode.is_control {
+    mask.append_unmasked(edit @control, piece, incoming.mask)
+  } else {
+    @message.add(piece, incoming.mask)
+  }
+
   @incoming = Incoming {
     ..incoming,
     remaining: incoming.remaining - piece.size,

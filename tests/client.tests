@@ -9,6 +9,8 @@ pub const text_start: u8 = 0x01
 pub const binary_start: u8 = 0x02
 pub const middle: u8 = 0x00
 pub const last: u8 = 0x80
+pub const ping: u8 = 0x89
+pub const pong: u8 = 0x8a
 
 const usual_key: [u8; 4] = [0x37, 0xfa, 0x21, 0x3d]
 
@@ -48,3 +50,6 @@ pub fn feed(edit assembler: Assembler, bytes: [u8], piece_size: Size = 1 << 30) 
 
   messages
 }
+
+// A control frame as the server sends it.
+pub fn reply(first: u8, payload: [u8]) -> List<u8> { concat([[first, u8(payload.size)], payload]) }

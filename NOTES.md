@@ -22,3 +22,7 @@
 - Frames are those of RFC 6455, from a client, with no extensions. So a frame that has no mask, or
   has a reserved bit or opcode, is refused.
 - A length that isn't written in its shortest form is refused, as the RFC forbids it.
+- A pong that nobody asked for is ignored, and control frames don't count toward a message's size.
+- A closing frame's reply has the same code and no reason. A message that it interrupts is dropped.
+- A closing frame may have the codes 1000 to 1003, 1007 to 1014 and 3000 to 4999, or none. Its
+  payload is judged once all of it has come.

@@ -3,6 +3,7 @@
 
 pub module
 
+import ./src/closing
 import ./src/frame { Opcode }
 import ./src/mask
 import ./src/message { Draft }
@@ -12,8 +13,13 @@ import ./src/violation
 pub type Kind = message.Kind
 pub type Violation = violation.Violation
 
-// Once a connection isn't open, its status never changes, and further input is ignored.
-pub type Status = open | refused(Violation)
+// Once a connection isn't open, its status never changes, and further input is ignored. The output
+// then ends with a closing frame, so drain it and close the socket.
+pub type Status =
+  | open
+  // The peer sent a closing frame with this code, which is 1005 if it gave none.
+  | closed(u16)
+  | refused(Violation)
 
 // The frame whose payload is arriving. `mask` lines up with the next byte.
 type Incoming { opcode: Opcode, is_final: Bool, remaining: Size, mask: u32 }
@@ -35,6 +41,16 @@ export fn Assembler.new(max_message_size: Size) -> Assembler { Assembler { max_m
 
 export fn Assembler.status(self) -> Status { @state }
 
+// Returns the reason in the peer's closing frame, which is UTF-8, or no bytes if there wasn't one.
+// It's only lent until the assembler is next changed.
+export fn Assembler.close_reason(self) -> [u8] {
+  if @state is :closed(_) and @control.size > closing.code_size {
+    @control[closing.code_size..]
+  } else {
+    []
+  }
+}
+
 // Takes all of the next bytes from the peer, which may be cut anywhere, and calls `on_message` for
 // each message that they complete. A payload is only lent until that call returns, and the callback
 // mustn't use this assembler.
@@ -42,7 +58,7 @@ export fn Assembler.push(edit self, bytes: [u8], on_message: fn(Kind, [u8])) -> 
   var at: Size = 0
   while at < bytes.size and @state is :open {
     at += @advance(bytes[at..], on_message) catch violation {
-      @state = :refused(violation)
+      @end(:refused(violation), violation.close_code)
       break
     }
   }
@@ -74,7 +90,8 @@ fn Assembler.advance(edit self, bytes: [u8], on_message: fn(Kind, [u8])) -> Size
     match incoming.opcode {
       :continuation | :text | :binary => if incoming.is_final { @finish_message(on_message) }
       :ping => @outbox.add(:pong, @control)
-      :pong | :close => {}
+      :pong => {}
+      :close => @answer_close()
     }
   }
 
@@ -132,4 +149,17 @@ fn Assembler.finish_message(edit self, on_message: fn(Kind, [u8])) fails Violati
   if @message.is_mid_character() { fail :invalid_utf8 }
   on_message(kind, @message.bytes)
   @message.clear()
+}
+
+fn Assembler.answer_close(edit self) fails Violation {
+  code = closing.read_code(@control)
+  @end(:closed(code), code)
+}
+
+// Drops any unfinished message, and queues the connection's last frame.
+fn Assembler.end(edit self, status: Status, code: u16) {
+  @state = status
+  @incoming = none
+  @message.clear()
+  @outbox.add(:close, closing.reply_payload(code))
 }

@@ -8,6 +8,7 @@ pub table Violation  | close_code: u16 {
   long_control       | 1002
   stray_continuation | 1002
   unfinished_message | 1002
+  bad_close_code     | 1002
   invalid_utf8       | 1007
   too_big            | 1009
 }

@@ -9,6 +9,7 @@ pub const text_start: u8 = 0x01
 pub const binary_start: u8 = 0x02
 pub const middle: u8 = 0x00
 pub const last: u8 = 0x80
+pub const close: u8 = 0x88
 pub const ping: u8 = 0x89
 pub const pong: u8 = 0x8a
 

@@ -1,0 +1,106 @@
+// Serves one connection of a chat daemon, and prints what the peer says. The connection is the
+// socket on standard input, with its opening handshake already done. peer.py starts it that way.
+#include <errno.h>
+#include <poll.h>
+#include <stdio.h>
+#include <stdlib.h>
+#include <sys/socket.h>
+#include <time.h>
+#include <unistd.h>
+
+#include "wsassembler.h"
+
+enum {
+  MAX_MESSAGE_SIZE = 1 << 20,
+  // A peer that doesn't read its replies isn't read from either, which limits the queue.
+  MAX_WAITING_OUTPUT = 1 << 16,
+  LINGER_SECONDS = 2,
+};
+
+static void print_message(void *context, wsassembler_Kind kind, wsassembler_Bytes payload) {
+  FILE *out = context;
+  if (kind == wsassembler_Kind_text) {
+    // The payload has no zero byte after it, and may have some inside it.
+    fputs("text: ", out);
+    if (payload.size > 0) fwrite(payload.data, 1, payload.size, out);
+    fputc('\n', out);
+  } else {
+    fprintf(out, "binary: %zu bytes\n", payload.size);
+  }
+  fflush(out);
+}
+
+static void check_socket_error(const char *what) {
+  if (errno == EAGAIN || errno == EWOULDBLOCK || errno == EINTR) return;
+  perror(what);
+  exit(1);
+}
+
+// Pushes what the socket has. Returns false once the peer has stopped sending.
+static bool receive(int socket, wsassembler_Assembler *assembler) {
+  uint8_t bytes[1 << 14];
+  ssize_t size = recv(socket, bytes, sizeof bytes, MSG_DONTWAIT);
+  if (size < 0) {
+    check_socket_error("recv");
+    return true;
+  }
+  wsassembler_Status status = wsassembler_Assembler_push(
+      assembler, (wsassembler_Bytes){bytes, (size_t)size}, print_message, stdout);
+  return size > 0 && status.kind == wsassembler_Status_open;
+}
+
+// Writes as much of the queue as the socket takes.
+static void drain(int socket, wsassembler_Assembler *assembler) {
+  wsassembler_Bytes output = wsassembler_Assembler_output(assembler);
+  ssize_t sent = send(socket, output.data, output.size, MSG_DONTWAIT | MSG_NOSIGNAL);
+  if (sent < 0) check_socket_error("send");
+  else wsassembler_Assembler_consume_output(assembler, sent);
+}
+
+static void serve(int socket, wsassembler_Assembler *assembler) {
+  bool is_reading = true;
+  for (;;) {
+    size_t waiting = wsassembler_Assembler_output(assembler).size;
+    bool can_read = is_reading && waiting < MAX_WAITING_OUTPUT;
+    if (!is_reading && waiting == 0) return;
+
+    struct pollfd wanted = {socket, (can_read ? POLLIN : 0) | (waiting > 0 ? POLLOUT : 0), 0};
+    if (poll(&wanted, 1, -1) < 0) check_socket_error("poll");
+    if (waiting > 0) drain(socket, assembler);
+    if (can_read) is_reading = receive(socket, assembler);
+  }
+}
+
+// Closing a socket that has unread input resets it, and the peer could lose the closing frame.
+static void linger(int socket) {
+  shutdown(socket, SHUT_WR);
+  char ignored[1 << 14];
+  struct pollfd wanted = {socket, POLLIN, 0};
+  time_t deadline = time(NULL) + LINGER_SECONDS;
+  while (time(NULL) < deadline && poll(&wanted, 1, LINGER_SECONDS * 1000) > 0) {
+    if (recv(socket, ignored, sizeof ignored, MSG_DONTWAIT) <= 0) return;
+  }
+}
+
+static void print_ending(const wsassembler_Assembler *assembler) {
+  wsassembler_Status status = wsassembler_Assembler_status(assembler);
+  if (status.kind == wsassembler_Status_closed) {
+    wsassembler_Bytes reason = wsassembler_Assembler_close_reason(assembler);
+    printf("closed: %d", status.closed);
+    if (reason.size > 0) printf(" %.*s", (int)reason.size, (const char *)reason.data);
+    putchar('\n');
+  } else if (status.kind == wsassembler_Status_refused) {
+    printf("refused: %s\n", status.refused == wsassembler_Violation_too_big ? "too big" : "invalid");
+  } else {
+    puts("dropped without a closing frame");
+  }
+}
+
+int main(void) {
+  wsassembler_Assembler assembler;
+  wsassembler_Assembler_new(MAX_MESSAGE_SIZE, &assembler);
+  serve(STDIN_FILENO, &assembler);
+  print_ending(&assembler);
+  wsassembler_drop_Assembler(&assembler);
+  linger(STDIN_FILENO);
+}

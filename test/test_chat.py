@@ -1,0 +1,66 @@
+"""Drives the chat example over a real socket. hosts.sh builds it and runs this."""
+
+import socket
+import subprocess
+import sys
+import tempfile
+import threading
+import unittest
+
+from peer import BINARY, CLOSE, CONTINUATION, PING, TEXT, connect, frame, read_to_end
+
+LIMIT = 1 << 20
+
+
+def converse(wire, head_start=0):
+    """Returns what the daemon printed and replied, and whether the sender was held up at first."""
+    with tempfile.TemporaryFile() as printed:
+        connection, daemon = connect("dist/chat", printed)
+        with connection:
+            connection.settimeout(60)
+
+            def send():
+                connection.sendall(wire)
+                connection.shutdown(socket.SHUT_WR)
+
+            sender = threading.Thread(target=send)
+            sender.start()
+            sender.join(head_start)
+            was_held_up = sender.is_alive()
+            replies = read_to_end(connection)
+            sender.join()
+        assert daemon.wait(60) == 0
+        printed.seek(0)
+        return printed.read().decode(), replies, was_held_up
+
+
+class Chat(unittest.TestCase):
+    def test_the_demo(self):
+        printed = subprocess.check_output([sys.executable, "-B", "examples/peer.py", "dist/chat"])
+        self.assertEqual(
+            printed,
+            b"text: Hello, world\nclosed: 1000 bye\nreplies: 8a 02 68 69 88 02 03 e8\n",
+        )
+
+    def test_a_message_at_the_limit_and_one_over_it(self):
+        start = frame(BINARY, bytes(LIMIT - 1), is_final=False)
+        wire = start + frame(CONTINUATION, b"a") + start + frame(CONTINUATION, b"ab")[:2]
+        printed, replies, _ = converse(wire)
+        self.assertEqual(printed, f"binary: {LIMIT} bytes\nrefused: too big\n")
+        self.assertEqual(replies, b"\x88\x02\x03\xf1")
+
+    def test_a_peer_that_is_slow_to_read_gets_every_reply(self):
+        payloads = [b"%125d" % number for number in range(40_000)]
+        pings = b"".join(frame(PING, payload) for payload in payloads)
+        wire = frame(TEXT, b"a", False) + pings + frame(CONTINUATION, b"b") + frame(CLOSE, b"")
+        printed, replies, was_held_up = converse(wire, head_start=0.5)
+        self.assertTrue(was_held_up)
+        self.assertEqual(printed, "text: ab\nclosed: 1005\n")
+        self.assertTrue(replies == b"".join(b"\x8a\x7d" + p for p in payloads) + b"\x88\x00")
+
+    def test_a_connection_that_drops_in_a_message(self):
+        printed, replies, _ = converse(frame(PING, b"") + frame(TEXT, b"cut off")[:-1])
+        self.assertEqual((printed, replies), ("dropped without a closing frame\n", b"\x8a\x00"))
+
+
+unittest.main()

@@ -10,3 +10,9 @@ link() {
 
 link examples/chat.c -o dist/chat
 PYTHONPATH=examples python3 -B test/test_chat.py
+
+link test/api.c -o dist/api
+dist/api
+
+link test/load.c -o dist/load
+dist/load

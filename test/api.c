@@ -1,0 +1,120 @@
+// Tests what only a C caller sees: the library's memory, and the rules of its calls.
+#include "client.h"
+
+enum { BIG = 1 << 20, IDLE_MEMORY = 20000 };
+
+// An allocator that counts the bytes in use. Each block's size is kept in front of it.
+static size_t bytes_in_use;
+
+static size_t block_size(void *block) { return block ? *(size_t *)((max_align_t *)block - 1) : 0; }
+
+static void *resize(void *block, size_t size) {
+  bytes_in_use += size - block_size(block);
+  max_align_t *start = realloc(block ? (max_align_t *)block - 1 : NULL, sizeof *start + size);
+  EXPECT(start);
+  *(size_t *)start = size;
+  return start + 1;
+}
+
+static void *allocate(size_t size) { return resize(NULL, size); }
+static void *allocate_zeros(size_t size) { return memset(allocate(size), 0, size); }
+
+static void release(void *block) {
+  bytes_in_use -= block_size(block);
+  if (block) free((max_align_t *)block - 1);
+}
+
+static const wsassembler_Allocator counting = {allocate, allocate_zeros, resize, release};
+
+static uint8_t zeros[BIG], wire[BIG + MAX_HEADER_SIZE];
+static int delivered;
+
+static void count_message(void *context, wsassembler_Kind kind, wsassembler_Bytes payload) {
+  (void)context, (void)kind, (void)payload;
+  delivered++;
+}
+
+static uint8_t push(wsassembler_Assembler *assembler, const uint8_t *bytes, size_t size) {
+  wsassembler_Bytes pushed = {bytes, size};
+  return wsassembler_Assembler_push(assembler, pushed, count_message, NULL).kind;
+}
+
+static void a_declared_length_takes_no_memory(wsassembler_Assembler *assembler) {
+  const uint8_t terabyte[] = {FINAL | BINARY, 0xff, 0, 0, 1, 0, 0, 0, 0, 0, 1, 2, 3, 4, 'a'};
+  EXPECT(push(assembler, terabyte, sizeof terabyte) == wsassembler_Status_open);
+  EXPECT(bytes_in_use < 100);
+}
+
+static void a_delivered_message_is_freed(wsassembler_Assembler *assembler) {
+  size_t size = put_frame(wire, FINAL | TEXT, zeros, BIG);
+  push(assembler, wire, size - 1);
+  EXPECT(delivered == 0 && bytes_in_use >= BIG - 1);
+  push(assembler, wire + size - 1, 1);
+  EXPECT(delivered == 1 && bytes_in_use < IDLE_MEMORY);
+}
+
+static void an_unfinished_message_is_freed_at_a_close(wsassembler_Assembler *assembler) {
+  push(assembler, wire, put_frame(wire, BINARY, zeros, BIG));
+  EXPECT(push(assembler, wire, put_frame(wire, FINAL | CLOSE, "", 0)) == wsassembler_Status_closed);
+  EXPECT(delivered == 0 && bytes_in_use < IDLE_MEMORY);
+}
+
+static void a_queue_that_never_quite_drains_stays_small(wsassembler_Assembler *assembler) {
+  size_t size = put_frame(wire, FINAL | PING, zeros, 125);
+  for (int i = 0; i < 10000; i++) push(assembler, wire, size);
+  for (int i = 0; i < 10000; i++) {
+    wsassembler_Assembler_consume_output(assembler, wsassembler_Assembler_output(assembler).size - 1);
+    push(assembler, wire, size);
+  }
+  EXPECT(wsassembler_Assembler_output(assembler).size == 128 && bytes_in_use < IDLE_MEMORY);
+}
+
+static void no_bytes_may_be_a_null_pointer(wsassembler_Assembler *assembler) {
+  EXPECT(push(assembler, NULL, 0) == wsassembler_Status_open);
+  wsassembler_Assembler_consume_output(assembler, 0);
+  EXPECT(delivered == 0 && bytes_in_use == 0);
+}
+
+static void consuming_what_is_not_there_stops_the_call(wsassembler_Assembler *assembler) {
+  // Each stop loses the assembler, which has no memory to leak yet.
+  for (volatile int count = -1; count <= 1; count += 2) {
+    EXPECT(wsassembler_TRY(NULL, wsassembler_Assembler_consume_output(assembler, count)) !=
+           wsassembler_RETURNED);
+    wsassembler_Assembler_new(0, assembler);
+  }
+}
+
+static void push_to_another(void *other, wsassembler_Kind kind, wsassembler_Bytes payload) {
+  EXPECT(kind == wsassembler_Kind_binary);
+  push(other, payload.data, payload.size);
+}
+
+static void a_callback_may_use_another_assembler(wsassembler_Assembler *assembler) {
+  wsassembler_Assembler other;
+  wsassembler_Assembler_new(100, &other);
+  uint8_t inner[32];
+  size_t size = put_frame(wire, FINAL | BINARY, inner, put_frame(inner, FINAL | TEXT, "hi", 2));
+  wsassembler_Assembler_push(assembler, (wsassembler_Bytes){wire, size}, push_to_another, &other);
+  EXPECT(delivered == 1);
+  wsassembler_drop_Assembler(&other);
+}
+
+static void run(void (*test)(wsassembler_Assembler *)) {
+  wsassembler_Assembler assembler;
+  wsassembler_Assembler_new((int64_t)1 << 56, &assembler);
+  delivered = 0;
+  test(&assembler);
+  wsassembler_drop_Assembler(&assembler);
+  EXPECT(bytes_in_use == 0);
+}
+
+int main(void) {
+  wsassembler_use_allocator(&counting);
+  run(a_declared_length_takes_no_memory);
+  run(a_delivered_message_is_freed);
+  run(an_unfinished_message_is_freed_at_a_close);
+  run(a_queue_that_never_quite_drains_stays_small);
+  run(no_bytes_may_be_a_null_pointer);
+  run(consuming_what_is_not_there_stops_the_call);
+  run(a_callback_may_use_another_assembler);
+}

@@ -1,0 +1,90 @@
+// Pushes large streams through the built library, checks all that comes out, and prints how fast
+// that went. The times include the checks.
+#include <time.h>
+
+#include "client.h"
+
+typedef struct {
+  const char *name;
+  uint8_t opcode;
+  const char *unit;  // A message is this, repeated.
+  size_t message_size, fragment_size, message_count, push_size;
+} Load;
+
+typedef struct { wsassembler_Bytes payload; size_t count; } Expected;
+
+static double seconds(void) {
+  struct timespec now;
+  clock_gettime(CLOCK_MONOTONIC, &now);
+  return now.tv_sec + now.tv_nsec / 1e9;
+}
+
+static size_t smaller(size_t a, size_t b) { return a < b ? a : b; }
+
+static void check_message(void *context, wsassembler_Kind kind, wsassembler_Bytes payload) {
+  (void)kind;
+  Expected *expected = context;
+  EXPECT(payload.size == expected->payload.size);
+  EXPECT(memcmp(payload.data, expected->payload.data, payload.size) == 0);
+  expected->count++;
+}
+
+// Writes the load's messages, with a ping before each fragment but the first. Returns their size.
+static size_t put_messages(uint8_t *wire, Load load, const uint8_t *payload) {
+  size_t size = 0;
+  for (size_t message = 0; message < load.message_count; message++) {
+    for (size_t at = 0; at < load.message_size; at += load.fragment_size) {
+      size_t fragment = smaller(load.fragment_size, load.message_size - at);
+      uint8_t final = at + fragment == load.message_size ? FINAL : 0;
+      if (at > 0) size += put_frame(wire + size, FINAL | PING, "p", 1);
+      size += put_frame(wire + size, final | (at ? CONTINUATION : load.opcode), payload + at, fragment);
+    }
+  }
+  return size;
+}
+
+static void run(Load load) {
+  size_t fragments = (load.message_size + load.fragment_size - 1) / load.fragment_size;
+  uint8_t *payload = malloc(load.message_size);
+  uint8_t *wire = malloc(load.message_count * (load.message_size + fragments * 2 * MAX_HEADER_SIZE));
+  EXPECT(payload && wire);
+  size_t unit_size = strlen(load.unit);
+  for (size_t at = 0; at < load.message_size; at++) payload[at] = load.unit[at % unit_size];
+  size_t size = put_messages(wire, load, payload);
+
+  wsassembler_Assembler assembler;
+  wsassembler_Assembler_new(load.message_size, &assembler);
+  Expected expected = {{payload, load.message_size}, 0};
+  double start = seconds();
+  for (size_t at = 0; at < size; at += load.push_size) {
+    wsassembler_Bytes bytes = {wire + at, smaller(load.push_size, size - at)};
+    wsassembler_Status status = wsassembler_Assembler_push(&assembler, bytes, check_message, &expected);
+    EXPECT(status.kind == wsassembler_Status_open);
+  }
+
+  // The slowest socket there is: it takes nothing until the end, and then a byte at a time.
+  size_t sent = 0;
+  for (wsassembler_Bytes output; (output = wsassembler_Assembler_output(&assembler)).size; sent++) {
+    EXPECT(output.data[0] == (uint8_t)"\x8a\x01p"[sent % 3]);
+    wsassembler_Assembler_consume_output(&assembler, 1);
+  }
+  double taken = seconds() - start;
+
+  EXPECT(expected.count == load.message_count && sent == 3 * (fragments - 1) * load.message_count);
+  printf("%-42s %8.0f MB/s %13.0f ns a message\n", load.name, size / taken / 1e6,
+         taken * 1e9 / load.message_count);
+  wsassembler_drop_Assembler(&assembler);
+  free(wire);
+  free(payload);
+}
+
+int main(void) {
+  const char *ascii = "Hello all!", *mixed = "aé漢😀";
+  run((Load){"ASCII lines of 60 bytes", TEXT, ascii, 60, 60, 2000000, 16384});
+  run((Load){"mixed lines of 60 bytes", TEXT, mixed, 60, 60, 2000000, 16384});
+  run((Load){"mixed lines, pushed a byte at a time", TEXT, mixed, 60, 60, 200000, 1});
+  run((Load){"binary messages of 60 KB", BINARY, ascii, 60000, 60000, 2000, 16384});
+  run((Load){"mixed text of 60 KB in 4 KB fragments", TEXT, mixed, 60000, 4096, 2000, 16384});
+  run((Load){"mixed text of 200 MB in one frame", TEXT, mixed, 200000000, 200000000, 1, 16384});
+  run((Load){"mixed text of 5 MB in one-byte fragments", TEXT, mixed, 5000000, 1, 1, 16384});
+}

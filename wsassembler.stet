@@ -3,6 +3,8 @@
 
 pub module
 
+must not panic
+
 import ./src/closing
 import ./src/frame { Opcode }
 import ./src/mask
@@ -35,6 +37,15 @@ pub type Assembler {
   control: List<u8> = [],
   outbox: Outbox = Outbox(),
 }
+  // There's always room for the rest of the frame that's arriving.
+  claim @message.bytes.size <= @max_message_size
+  claim if @incoming is some(incoming) {
+    if incoming.opcode.is_control {
+      @control.size + incoming.remaining <= frame.max_control_size
+    } else {
+      @message.kind is not none and incoming.remaining <= @max_message_size - @message.bytes.size
+    }
+  }
 
 // Makes an assembler that refuses any message of more than `max_message_size` bytes.
 export fn Assembler.new(max_message_size: Size) -> Assembler { Assembler { max_message_size } }
@@ -57,6 +68,9 @@ export fn Assembler.close_reason(self) -> [u8] {
 export fn Assembler.push(edit self, bytes: [u8], on_message: fn(Kind, [u8])) -> Status {
   var at: Size = 0
   while at < bytes.size and @state is :open {
+    // Each pass takes some bytes, or finishes a frame.
+    decreases (bytes.size - at, if @incoming is none { 0 } else { 1 })
+
     at += @advance(bytes[at..], on_message) catch violation {
       @end(:refused(violation), violation.close_code)
       break
@@ -80,6 +94,8 @@ export fn Assembler.consume_output(edit self, count: Size) {
 
 // Reads as much of one header or payload as it can, and returns how many bytes that took.
 fn Assembler.advance(edit self, bytes: [u8], on_message: fn(Kind, [u8])) -> Size fails Violation {
+  proved require bytes.size > 0
+
   used = match @incoming {
     none => @read_header(bytes)
     some(incoming) => @read_payload(incoming, bytes)
@@ -98,9 +114,15 @@ fn Assembler.advance(edit self, bytes: [u8], on_message: fn(Kind, [u8])) -> Size
   used
 }
 
+// How many more bytes the message may have.
+fn Assembler.room(self) -> Size { @max_message_size - @message.bytes.size }
+
 fn Assembler.read_header(edit self, bytes: [u8]) -> Size fails Violation {
+  proved require bytes.size > 0
+  claim terminates
+
   is_mid_message = @message.kind is not none
-  room = @max_message_size - @message.bytes.size
+  room = @room()
   if @partial_header.is_empty() and frame.read_header(bytes, is_mid_message, room) is some(header) {
     @begin_frame(header)
     return header.size
@@ -117,6 +139,10 @@ fn Assembler.read_header(edit self, bytes: [u8]) -> Size fails Violation {
 }
 
 fn Assembler.begin_frame(edit self, header: frame.Header) {
+  proved require if header.opcode is :continuation { @message.kind is not none }
+  proved require header.payload_size
+    <= if header.opcode.is_control { frame.max_control_size } else { @room() }
+
   frame.Header { opcode, is_final, payload_size, mask: key, .. } = header
   @incoming = Incoming { opcode, is_final, remaining: payload_size, mask: key }
   match opcode {
@@ -128,23 +154,28 @@ fn Assembler.begin_frame(edit self, header: frame.Header) {
 }
 
 fn Assembler.read_payload(edit self, incoming: Incoming, bytes: [u8]) -> Size fails Violation {
-  piece = bytes.first_items(incoming.remaining)
-  if incoming.opcode.is_control {
-    mask.append_unmasked(edit @control, piece, incoming.mask)
-  } else {
-    @message.add(piece, incoming.mask)
-  }
+  proved require @incoming == some(incoming)
+  claim terminates
 
+  piece = bytes.first_items(incoming.remaining)
   @incoming = Incoming {
     ..incoming,
     remaining: incoming.remaining - piece.size,
     mask: mask.after(incoming.mask, piece.size),
   }
 
+  if incoming.opcode.is_control {
+    mask.append_unmasked(edit @control, piece, incoming.mask)
+  } else {
+    @message.add(piece, incoming.mask)
+  }
+
   piece.size
 }
 
 fn Assembler.finish_message(edit self, on_message: fn(Kind, [u8])) fails Violation {
+  proved require @incoming is none and @message.kind is not none
+
   kind = @message.kind else panic("no message")
   if @message.is_mid_character() { fail :invalid_utf8 }
   on_message(kind, @message.bytes)

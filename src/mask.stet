@@ -3,7 +3,7 @@
 
 // Adds the unmasked bytes to the end of `out`.
 pub simd fn append_unmasked(edit out: List<u8>, masked: [u8], mask: u32) {
-  tested claim out == old out + unmasked(masked, mask)
+  claim out == old out + unmasked(masked, mask)
 
   start = out.size
   out.extend(masked)

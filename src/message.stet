@@ -15,6 +15,7 @@ pub type Draft {
   // How many bytes of a text are known to be whole characters.
   checked: Size = 0,
 }
+  claim @checked <= @bytes.size
 
 pub fn Draft.new() -> Draft { Draft {} }
 

@@ -4,6 +4,7 @@ import ./buffer
 import ./frame { Opcode }
 
 pub type Outbox { bytes: List<u8> = [], sent: Size = 0 }
+  claim @sent <= @bytes.size
 
 pub fn Outbox.new() -> Outbox { Outbox {} }
 

@@ -46,9 +46,14 @@ pub type Assembler {
       @message.kind is not none and incoming.remaining <= @max_message_size - @message.bytes.size
     }
   }
+  claim every method { @max_message_size == old @max_message_size }
 
 // Makes an assembler that refuses any message of more than `max_message_size` bytes.
-export fn Assembler.new(max_message_size: Size) -> Assembler { Assembler { max_message_size } }
+export fn Assembler.new(max_message_size: Size) -> Assembler {
+  claim result.max_message_size == max_message_size and result.state is :open
+
+  Assembler { max_message_size }
+}
 
 export fn Assembler.status(self) -> Status { @state }
 
@@ -66,10 +71,27 @@ export fn Assembler.close_reason(self) -> [u8] {
 // each message that they complete. A payload is only lent until that call returns, and the callback
 // mustn't use this assembler.
 export fn Assembler.push(edit self, bytes: [u8], on_message: fn(Kind, [u8])) -> Status {
+  claim result == @state
+  claim if old @state is not :open { identical(self, old self) and deliver never called }
+  claim @output().starts_with(old @output())
+
+  // Nothing is delivered once a closing frame has been read, even from the same bytes.
+  claim before deliver {
+    Assembler.answer_close never called and Assembler.end never called
+  }
+
+  claim if Assembler.answer_close called { result is not :open }
+
+  // Nothing oversized is delivered, and nor is invalid text.
+  claim before deliver(kind, payload, _) {
+    payload.size <= old @max_message_size and (kind is :binary or is_utf8(payload))
+  }
+
   var at: Size = 0
   while at < bytes.size and @state is :open {
-    // Each pass takes some bytes, or finishes a frame.
-    decreases (bytes.size - at, if @incoming is none { 0 } else { 1 })
+    invariant if @state is :open {
+      Assembler.answer_close never called and Assembler.end never called
+    }
 
     at += @advance(bytes[at..], on_message) catch violation {
       @end(:refused(violation), violation.close_code)
@@ -88,6 +110,7 @@ export fn Assembler.output(self) -> [u8] { @outbox.pending() }
 // Drops the first `count` bytes of the output, once the socket has taken them.
 export fn Assembler.consume_output(edit self, count: Size) {
   require count <= @output().size, "more output was consumed than was waiting"
+  claim @output() == (old @output())[count..]
 
   @outbox.consume(count)
 }
@@ -96,20 +119,17 @@ export fn Assembler.consume_output(edit self, count: Size) {
 fn Assembler.advance(edit self, bytes: [u8], on_message: fn(Kind, [u8])) -> Size fails Violation {
   proved require bytes.size > 0
 
+  // It takes some bytes or finishes a frame, so the loop in `push` can't be stuck.
+  claim if succeeds {
+    1 <= result <= bytes.size or result == 0 and old @incoming is not none and @incoming is none
+  }
+
   used = match @incoming {
     none => @read_header(bytes)
     some(incoming) => @read_payload(incoming, bytes)
   }
 
-  if @incoming is some(incoming) and incoming.remaining == 0 {
-    @incoming = none
-    match incoming.opcode {
-      :continuation | :text | :binary => if incoming.is_final { @finish_message(on_message) }
-      :ping => @outbox.add(:pong, @control)
-      :pong => {}
-      :close => @answer_close()
-    }
-  }
+  if @incoming is some(incoming) and incoming.remaining == 0 { @finish_frame(incoming, on_message) }
 
   used
 }
@@ -118,8 +138,17 @@ fn Assembler.advance(edit self, bytes: [u8], on_message: fn(Kind, [u8])) -> Size
 fn Assembler.room(self) -> Size { @max_message_size - @message.bytes.size }
 
 fn Assembler.read_header(edit self, bytes: [u8]) -> Size fails Violation {
-  proved require bytes.size > 0
+  proved require bytes.size > 0 and @incoming is none
   claim terminates
+
+  // The message is refused by the call that completes a length for which it has no room.
+  spec seen = if old @partial_header.is_empty() { bytes } else { old @partial_header + bytes[..1] }
+  claim if frame.declares_more_than(seen, old @max_message_size - old @message.bytes.size) { fails }
+
+  // A control frame's header leaves the message alone, and begins an empty payload.
+  claim if @incoming is some(incoming) and incoming.opcode.is_control {
+    identical(@message, old @message) and @control.is_empty()
+  }
 
   is_mid_message = @message.kind is not none
   room = @room()
@@ -157,6 +186,14 @@ fn Assembler.read_payload(edit self, incoming: Incoming, bytes: [u8]) -> Size fa
   proved require @incoming == some(incoming)
   claim terminates
 
+  // Each byte goes to its own frame's payload, and a control frame's leaves the message alone.
+  spec unmasked = mask.unmasked(bytes[..min(bytes.size, incoming.remaining)], incoming.mask)
+  claim if incoming.opcode.is_control {
+    succeeds and @control == old @control + unmasked and identical(@message, old @message)
+  } else {
+    @message.bytes == old @message.bytes + unmasked
+  }
+
   piece = bytes.first_items(incoming.remaining)
   @incoming = Incoming {
     ..incoming,
@@ -173,14 +210,40 @@ fn Assembler.read_payload(edit self, incoming: Incoming, bytes: [u8]) -> Size fa
   piece.size
 }
 
+fn Assembler.finish_frame(edit self, incoming: Incoming, on_message: fn(Kind, [u8]))
+    fails Violation {
+  proved require @incoming == some(incoming)
+
+  // A ping is answered with the same bytes, and leaves the message alone.
+  claim if incoming.opcode is :ping {
+    succeeds
+      and @output() == old @output() + [0x8a, u8(old @control.size)] + old @control
+      and identical(@message, old @message)
+      and @state == old @state
+  }
+
+  claim if incoming.opcode is :close { Assembler.answer_close called }
+
+  @incoming = none
+  match incoming.opcode {
+    :continuation | :text | :binary => if incoming.is_final { @finish_message(on_message) }
+    :ping => @outbox.add(:pong, @control)
+    :pong => {}
+    :close => @answer_close()
+  }
+}
+
 fn Assembler.finish_message(edit self, on_message: fn(Kind, [u8])) fails Violation {
   proved require @incoming is none and @message.kind is not none
 
   kind = @message.kind else panic("no message")
   if @message.is_mid_character() { fail :invalid_utf8 }
-  on_message(kind, @message.bytes)
+  deliver(kind, @message.bytes, on_message)
   @message.clear()
 }
+
+// This has to be the only call of the callback, since the claims about deliveries name it.
+fn deliver(kind: Kind, payload: [u8], on_message: fn(Kind, [u8])) { on_message(kind, payload) }
 
 fn Assembler.answer_close(edit self) fails Violation {
   code = closing.read_code(@control)

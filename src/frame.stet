@@ -26,6 +26,11 @@ const length_bits: u8 = 0x7f
 // is judged as soon as it's there, without waiting for the rest. `room` is how many more bytes the
 // message may have.
 pub fn read_header(bytes: [u8], is_mid_message: Bool, room: Size) -> Header? fails Violation {
+  // It needs nothing beyond the length to refuse a frame, and never calls one too big that fits.
+  claim if declares_more_than(bytes, room) { fails }
+  claim if fails :too_big { declares_more_than(bytes, room) }
+  claim if succeeds and result is some(header) { declared_size(bytes) == header.payload_size }
+
   first = try bytes.first()
   opcode = read_opcode(first, is_mid_message)
 
@@ -38,6 +43,18 @@ pub fn read_header(bytes: [u8], is_mid_message: Bool, room: Size) -> Header? fai
 
   mask = try bytes.le32(mask_at)
   Header { opcode, is_final: (first & final_bit) != 0, payload_size, mask, size: mask_at + 4 }
+}
+
+// True if the bytes begin a frame of a message, and reach the end of a length that's over `room`.
+pub spec fn declares_more_than(bytes: [u8], room: Int) -> Bool {
+  declared_size(bytes) is some(size) and bytes[0] % 16 < 8 and size > room
+}
+
+spec fn declared_size(bytes: [u8]) -> Int? {
+  if bytes.size < 2 { return none }
+  if bytes[1] % 128 < 126 { return Int(bytes[1] % 128) }
+  end = if bytes[1] % 128 == 126 { 4 } else { 10 }
+  if bytes.size < end { none } else { big_endian(bytes[2..end]) }
 }
 
 fn read_opcode(first: u8, is_mid_message: Bool) -> Opcode fails Violation {

@@ -11,9 +11,13 @@ pub simd fn append_unmasked(edit out: List<u8>, masked: [u8], mask: u32) {
 }
 
 // Returns the mask for the rest of a payload, once `count` bytes of it have been read.
-pub fn after(mask: u32, count: Size) -> u32 { mask.rotate_right(8 * (count % 4)) }
+pub fn after(mask: u32, count: Size) -> u32 {
+  claim every i in 0..4 { result.le_bytes()[i] == mask.le_bytes()[(count + i) % 4] }
 
-spec fn unmasked(masked: [u8], mask: u32) -> [u8] {
+  mask.rotate_right(8 * (count % 4))
+}
+
+pub spec fn unmasked(masked: [u8], mask: u32) -> [u8] {
   range_list(0, masked.size).map(i => masked[i] ^ mask.le_bytes()[i % 4])
 }
 

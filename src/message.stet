@@ -15,7 +15,7 @@ pub type Draft {
   // How many bytes of a text are known to be whole characters.
   checked: Size = 0,
 }
-  claim @checked <= @bytes.size
+  claim @checked <= @bytes.size and is_utf8(@bytes[..@checked])
 
 pub fn Draft.new() -> Draft { Draft {} }
 
@@ -24,13 +24,21 @@ pub fn Draft.begin(edit self, kind: Kind) { @kind = kind }
 // Adds the next piece of a fragment. Memory is only taken for bytes that have come, so a peer can't
 // reserve any by declaring a length.
 pub fn Draft.add(edit self, masked: [u8], key: u32) fails Violation {
+  claim @bytes == old @bytes + mask.unmasked(masked, key)
+
   mask.append_unmasked(edit @bytes, masked, key)
   if @kind is some(:text) {
-    @checked += utf8.whole_size(@bytes[@checked..]) else fail :invalid_utf8
+    whole = utf8.whole_size(@bytes[@checked..]) else fail :invalid_utf8
+    proof utf8_join(@bytes[..@checked], @bytes[@checked..][..whole])
+    @checked += whole
   }
 }
 
-pub fn Draft.is_mid_character(self) -> Bool { @kind is some(:text) and @checked < @bytes.size }
+pub fn Draft.is_mid_character(self) -> Bool {
+  claim if @kind is some(:text) and not result { is_utf8(@bytes) }
+
+  @kind is some(:text) and @checked < @bytes.size
+}
 
 pub fn Draft.clear(edit self) {
   @kind = none

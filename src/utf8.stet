@@ -3,6 +3,9 @@
 // Returns how many of the bytes are whole characters. Any others are the start of one more. Returns
 // none if no further bytes could make the text valid.
 pub fn whole_size(bytes: [u8]) -> Size? {
+  claim if result is some(size) { size <= bytes.size and is_utf8(bytes[..size]) }
+  claim if is_utf8(bytes) { result == bytes.size }
+
   size = bytes.size - unfinished_size(bytes)
   if bytes[..size].utf8() is none { none } else { size }
 }

@@ -141,9 +141,12 @@ fn Assembler.read_header(edit self, bytes: [u8]) -> Size fails Violation {
   proved require bytes.size > 0 and @incoming is none
   claim terminates
 
-  // The message is refused by the call that completes a length for which it has no room.
+  // The message is refused by the call that completes a length for which it has no room, and
+  // never for one that fits.
   spec seen = if old @partial_header.is_empty() { bytes } else { old @partial_header + bytes[..1] }
-  claim if frame.declares_more_than(seen, old @max_message_size - old @message.bytes.size) { fails }
+  spec is_over = frame.declares_more_than(seen, old @max_message_size - old @message.bytes.size)
+  claim if is_over { fails }
+  claim if fails :too_big { is_over }
 
   // A control frame's header leaves the message alone, and begins an empty payload.
   claim if @incoming is some(incoming) and incoming.opcode.is_control {

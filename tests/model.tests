@@ -99,7 +99,9 @@ fn close_code(payload: [u8]) -> u16 fails Violation {
 // Pushes and drains in pieces of random sizes, and compares with the model after each push.
 fn agrees_with_model(wire: [u8], limit: Size, edit rng: random.Rng) {
   var assembler = Assembler(limit), messages = List<Message>(), sent = List<u8>(), at = 0
-  largest_piece = [3, 20, 400][rng.below(3)]
+
+  // The model starts again after each push, so a long stream is cut into long pieces.
+  largest_piece = [3, 20, 400][rng.below(3)] * (1 + wire.size / 1000).pow(2)
   while at < wire.size {
     piece = wire[at..].first_items(1 + rng.below(largest_piece))
     at += piece.size
@@ -129,11 +131,11 @@ fn random_frame(first: u8, payload: [u8], edit rng: random.Rng) -> List<u8> {
 }
 
 // A valid conversation, with control frames between the fragments of its messages.
-fn conversation(edit rng: random.Rng) -> List<u8> {
+fn conversation(largest_message: Size, edit rng: random.Rng) -> List<u8> {
   var wire = List<u8>()
   for _ in 0..4 {
     var opcode = u8(1 + rng.below(2))
-    size = rng.below([4, 30, 200][rng.below(3)])
+    size = rng.below([4, 30, largest_message][rng.below(3)])
     payload = if opcode == 1 { random_text(size, edit rng) } else { random_bytes(size, edit rng) }
     var at = 0
     while rng.below(2) == 0 {
@@ -151,25 +153,36 @@ fn conversation(edit rng: random.Rng) -> List<u8> {
 }
 
 fn interruption(edit rng: random.Rng) -> List<u8> {
+  size = rng.below([9, 9, 126][rng.below(3)])
   match rng.below(20) {
-    0 => random_frame(close, concat([u16(1000).be_bytes(), random_text(4, edit rng)]), edit rng)
-    1..=2 => random_frame(pong, random_bytes(3, edit rng), edit rng)
-    3..=9 => random_frame(ping, random_bytes(rng.below(9), edit rng), edit rng)
+    0 => {
+      reason = random_text(min(size, 120), edit rng)
+      random_frame(close, concat([u16(1000).be_bytes(), reason]), edit rng)
+    }
+    1..=2 => random_frame(pong, random_bytes(size, edit rng), edit rng)
+    3..=9 => random_frame(ping, random_bytes(size, edit rng), edit rng)
     else => []
   }
 }
 
 test "valid conversations agree with the model" (seed: u32, limit: u8) {
   var rng = random.new(seed)
-  wire = conversation(edit rng)
+  wire = conversation(200, edit rng)
   expect model(wire, 1000).status is not :refused(_)
   agrees_with_model(wire, 1000, edit rng)
   agrees_with_model(wire, limit, edit rng)
 }
 
+test "so do those with long messages" (seed: u32) {
+  var rng = random.new(seed)
+  wire = conversation(each(10_000, 100_000), edit rng)
+  expect model(wire, 1 << 20).status is not :refused(_)
+  agrees_with_model(wire, 1 << 20, edit rng)
+}
+
 test "conversations with a flipped bit agree with the model" (seed: u32) {
   var rng = random.new(seed)
-  var wire = conversation(edit rng)
+  var wire = conversation(200, edit rng)
   wire[rng.below(wire.size)] ^= u8(1) << rng.below(8)
   agrees_with_model(wire, 1000, edit rng)
 }

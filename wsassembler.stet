@@ -89,6 +89,7 @@ export fn Assembler.push(edit self, bytes: [u8], on_message: fn(Kind, [u8])) -> 
 
   var at: Size = 0
   while at < bytes.size and @state is :open {
+    decreases (bytes.size - at, if @incoming is none { 0 } else { 1 })
     invariant if @state is :open {
       Assembler.answer_close never called and Assembler.end never called
     }
@@ -245,7 +246,7 @@ fn Assembler.finish_message(edit self, on_message: fn(Kind, [u8])) fails Violati
   @message.clear()
 }
 
-// This has to be the only call of the callback, since the claims about deliveries name it.
+// The claims about deliveries name this, and proved.stet shows that no call goes round it.
 fn deliver(kind: Kind, payload: [u8], on_message: fn(Kind, [u8])) { on_message(kind, payload) }
 
 fn Assembler.answer_close(edit self) fails Violation {

@@ -173,6 +173,7 @@ fn Assembler.read_header(edit self, bytes: [u8]) -> Size fails Violation {
 
 fn Assembler.begin_frame(edit self, header: frame.Header) {
   proved require if header.opcode is :continuation { @message.kind is not none }
+  proved require if header.opcode is :text | :binary { @message.kind is none }
   proved require header.payload_size
     <= if header.opcode.is_control { frame.max_control_size } else { @room() }
 

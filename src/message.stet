@@ -16,18 +16,34 @@ pub type Draft {
   checked: Size = 0,
 }
   claim @checked <= @bytes.size and is_utf8(@bytes[..@checked])
+  claim if @kind is some(:text) and is_utf8(@bytes) { @checked == @bytes.size }
+  claim if @kind is none { @bytes.is_empty() }
 
 pub fn Draft.new() -> Draft { Draft {} }
 
-pub fn Draft.begin(edit self, kind: Kind) { @kind = kind }
+pub fn Draft.begin(edit self, kind: Kind) {
+  proved require @kind is none
+
+  @kind = kind
+}
 
 // Adds the next piece of a fragment. Memory is only taken for bytes that have come, so a peer can't
 // reserve any by declaring a length.
 pub fn Draft.add(edit self, masked: [u8], key: u32) fails Violation {
-  claim @bytes == old @bytes + mask.unmasked(masked, key)
+  proved require @kind is not none
+  claim @bytes == old @bytes + mask.unmasked(masked, key) and @kind == old @kind
+
+  // Text is refused as soon as nothing could make it valid, and no sooner.
+  claim if @kind is some(:text) and not utf8.can_become_text(@bytes) {
+    fails :invalid_utf8
+  } else {
+    succeeds
+  }
 
   mask.append_unmasked(edit @bytes, masked, key)
   if @kind is some(:text) {
+    proof utf8.whole_start_is_ignored(@bytes[..@checked], @bytes[@checked..])
+    prove @bytes[..@checked] + @bytes[@checked..] == @bytes
     whole = utf8.whole_size(@bytes[@checked..]) else fail :invalid_utf8
     proof utf8_join(@bytes[..@checked], @bytes[@checked..][..whole])
     @checked += whole
@@ -35,7 +51,7 @@ pub fn Draft.add(edit self, masked: [u8], key: u32) fails Violation {
 }
 
 pub fn Draft.is_mid_character(self) -> Bool {
-  claim if @kind is some(:text) and not result { is_utf8(@bytes) }
+  claim result == (@kind is some(:text) and not is_utf8(@bytes))
 
   @kind is some(:text) and @checked < @bytes.size
 }

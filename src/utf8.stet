@@ -1,12 +1,33 @@
 // Checks UTF-8 that's still arriving, and so may stop in the middle of a character.
 
+part proofs/utf8
+
+// True if some further bytes would make these valid. One of the two fillers can follow any lead,
+// and `no_other_ending_helps` shows that it's enough to try them.
+pub spec fn can_become_text(bytes: [u8]) -> Bool {
+  opaque
+  is_utf8(bytes) or is_finished_by(bytes, 0x80) or is_finished_by(bytes, 0xbf)
+}
+
+spec fn is_finished_by(bytes: [u8], filler: u8) -> Bool {
+  is_utf8(bytes + [filler])
+    or is_utf8(bytes + [filler, filler])
+    or is_utf8(bytes + [filler, filler, filler])
+}
+
 // Returns how many of the bytes are whole characters. Any others are the start of one more. Returns
 // none if no further bytes could make the text valid.
 pub fn whole_size(bytes: [u8]) -> Size? {
   claim if result is some(size) { size <= bytes.size and is_utf8(bytes[..size]) }
   claim if is_utf8(bytes) { result == bytes.size }
+  claim (result is not none) == can_become_text(bytes)
 
   size = bytes.size - unfinished_size(bytes)
+  proof {
+    if is_utf8(bytes[..size]) and size < bytes.size { start_can_be_finished(bytes, size) }
+    if can_become_text(bytes) { text_ends_in_start(bytes) }
+  }
+
   if bytes[..size].utf8() is none { none } else { size }
 }
 

@@ -1,6 +1,7 @@
 // The payload of a closing frame (RFC 6455, sections 5.5.1 and 7.4), which is either empty,
 // or a two-byte code and then a reason.
 
+import ./rfc
 import ./violation { Violation }
 
 pub const code_size = 2
@@ -10,6 +11,8 @@ const no_code: u16 = 1005
 
 // Returns the frame's code, once the whole payload is found to be valid.
 pub fn read_code(payload: [u8]) -> u16 fails Violation {
+  claim same as rfc.close_code
+
   if payload.is_empty() { return no_code }
   code = payload.be16(0) else fail :bad_close_code
   if not may_be_sent(code) { fail :bad_close_code }

@@ -1,5 +1,6 @@
 // Reads the header of a frame that a client sent (RFC 6455, section 5.2).
 
+import ./rfc
 import ./violation { Violation }
 
 pub const max_control_size = 125
@@ -16,6 +17,17 @@ pub table Opcode | bits: u8 | is_control: Bool {
 // The mask is in little-endian order, so its low byte goes with the payload's first.
 pub data Header { opcode: Opcode, is_final: Bool, payload_size: Size, mask: u32, size: Size }
 
+pub spec fn Header.meaning(self) -> rfc.Header {
+  frame = rfc.Frame {
+    opcode: @opcode.bits,
+    is_final: @is_final,
+    remaining: @payload_size,
+    key: @mask.le_bytes(),
+  }
+
+  rfc.Header { frame, size: @size }
+}
+
 pub const final_bit: u8 = 0x80
 const reserved_bits: u8 = 0x70
 const opcode_bits: u8 = 0x0f
@@ -26,6 +38,15 @@ const length_bits: u8 = 0x7f
 // is judged as soon as it's there, without waiting for the rest. `room` is how many more bytes the
 // message may have.
 pub fn read_header(bytes: [u8], is_mid_message: Bool, room: Size) -> Header? fails Violation {
+  claim if rfc.header(bytes, is_mid_message, room) fails violation {
+    fails found and found == violation
+  }
+
+  claim if rfc.header(bytes, is_mid_message, room) returns expected {
+    succeeds
+      and if result is some(header) { expected == header.meaning() } else { expected is none }
+  }
+
   // It needs nothing beyond the length to refuse a frame, and never calls one too big that fits.
   claim if declares_more_than(bytes, room) { fails }
   claim if fails :too_big { declares_more_than(bytes, room) }

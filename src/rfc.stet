@@ -1,12 +1,149 @@
 // What RFC 6455, SPEC.md and NOTES.md ask of a reader, for claims to compare the code with. None of
 // this is built. It calls none of the library's code, and has to stay that way.
 
+part proofs/rfc
+
+import ../wsassembler { Kind, Status }
+import ./utf8
 import ./violation { Violation }
+
+// All that a connection has to remember.
+pub spec data Reader {
+  limit: Int,
+  status: Status = :open,
+  partial_header: [u8] = [],
+  frame: Frame? = none,
+  // The message so far, whose kind is none between messages.
+  kind: Kind? = none,
+  message: [u8] = [],
+  // The payload of the latest control frame.
+  control: [u8] = [],
+  close_reason: [u8] = [],
+}
 
 // A frame whose payload is arriving. `key[0]` goes with its next byte.
 pub spec data Frame { opcode: u8, is_final: Bool, remaining: Int, key: [u8; 4] }
 
 pub spec data Header { frame: Frame, size: Int }
+
+pub spec data Message { kind: Kind, payload: [u8] }
+
+// What some bytes lead to.
+pub spec data Outcome { reader: Reader, messages: [Message] = [], replies: [u8] = [] }
+
+pub spec fn Outcome.then(self, next: Outcome) -> Outcome {
+  Outcome {
+    reader: next.reader,
+    messages: @messages + next.messages,
+    replies: @replies + next.replies,
+  }
+}
+
+// Reads a byte at a time, so it can't matter how the bytes were cut.
+pub spec fn Reader.read(self, bytes: [u8]) -> Outcome {
+  opaque
+  last = bytes.last() else return Outcome { reader: self }
+  before = @read(bytes[..bytes.size - 1])
+  before.then(before.reader.step([last]))
+}
+
+// `read` gives this one byte. proofs/rfc.stet shows when several can be taken at once.
+pub spec fn Reader.step(self, bytes: [u8]) -> Outcome {
+  if @status is not :open { return Outcome { reader: self } }
+  @with_bytes(bytes).finish_any_frame() catch violation { refusal(@limit, violation) }
+}
+
+pub spec fn Reader.with_bytes(self, bytes: [u8]) -> Reader fails Violation {
+  if @frame is some(frame) { @with_payload(frame, bytes) } else { @with_header(bytes) }
+}
+
+pub spec fn Reader.next_header(self, bytes: [u8]) -> Header? fails Violation {
+  header(@partial_header + bytes, @kind is not none, @limit - @message.size)
+}
+
+pub spec fn Reader.with_header(self, bytes: [u8]) -> Reader fails Violation {
+  found = @next_header(bytes) else return Reader { ..self, partial_header: @partial_header + bytes }
+  begun = Reader { ..self, partial_header: [], frame: found.frame }
+  match found.frame.opcode {
+    0 => begun
+    1 => Reader { ..begun, kind: :text }
+    2 => Reader { ..begun, kind: :binary }
+    else => Reader { ..begun, control: [] }
+  }
+}
+
+pub spec fn Reader.with_payload(self, frame: Frame, bytes: [u8]) -> Reader fails Violation {
+  rest = Frame {
+    ..frame,
+    remaining: frame.remaining - bytes.size,
+    key: turned(frame.key, bytes.size),
+  }
+
+  payload = masked(bytes, frame.key)
+  if frame.opcode >= 8 {
+    return Reader { ..self, frame: rest, control: @control + payload }
+  }
+
+  if @kind is some(:text) and not utf8.can_become_text(@message + payload) { fail :invalid_utf8 }
+  Reader { ..self, frame: rest, message: @message + payload }
+}
+
+// Masking and unmasking are the same (section 5.3).
+pub spec fn masked(bytes: [u8], key: [u8; 4]) -> [u8] {
+  range_list(0, bytes.size).map(i => bytes[i] ^ key[i % 4])
+}
+
+pub spec fn turned(key: [u8; 4], count: Int) -> [u8; 4] {
+  require count >= 0
+
+  [key[count % 4], key[(count + 1) % 4], key[(count + 2) % 4], key[(count + 3) % 4]]
+}
+
+pub spec fn Reader.finish_any_frame(self) -> Outcome fails Violation {
+  frame = @frame else return Outcome { reader: self }
+  if frame.remaining != 0 { return Outcome { reader: self } }
+  between = Reader { ..self, frame: none }
+  match frame.opcode {
+    8 => closure(@limit, @control)
+    9 => Outcome { reader: between, replies: [0x8a, u8.wrap(@control.size)] + @control }
+    10 => Outcome { reader: between }
+    else => if frame.is_final { between.finish_message() } else { Outcome { reader: between } }
+  }
+}
+
+pub spec fn Reader.finish_message(self) -> Outcome fails Violation {
+  kind = @kind else return Outcome { reader: self }
+  if kind is :text and not is_utf8(@message) { fail :invalid_utf8 }
+  Outcome {
+    reader: Reader { ..self, kind: none, message: [] },
+    messages: [Message { kind, payload: @message }],
+  }
+}
+
+pub spec fn closure(limit: Int, payload: [u8]) -> Outcome fails Violation {
+  status = Status.closed(close_code(payload))
+  if payload.size == 0 {
+    return Outcome { reader: Reader { limit, status }, replies: [0x88, 0] }
+  }
+
+  Outcome {
+    reader: Reader { limit, status, close_reason: payload[2..] },
+    replies: [0x88, 2, payload[0], payload[1]],
+  }
+}
+
+pub spec fn refusal(limit: Int, violation: Violation) -> Outcome {
+  code = match violation {
+    :too_big => 1009
+    :invalid_utf8 => 1007
+    else => 1002
+  }
+
+  Outcome {
+    reader: Reader { limit, status: :refused(violation) },
+    replies: [0x88, 2, u8(code / 256), u8(code % 256)],
+  }
+}
 
 // The header that the bytes begin with (section 5.2), or none if it isn't all there yet.
 pub spec fn header(bytes: [u8], is_mid_message: Bool, room: Int) -> Header? fails Violation {

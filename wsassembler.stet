@@ -10,6 +10,7 @@ import ./src/frame { Opcode }
 import ./src/mask
 import ./src/message { Draft }
 import ./src/outbox { Outbox }
+import ./src/rfc
 import ./src/violation
 
 pub type Kind = message.Kind
@@ -48,18 +49,66 @@ pub type Assembler {
   }
   claim every method { @max_message_size == old @max_message_size }
 
+// The reader in src/rfc.stet that this assembler stands for.
+internal spec fn Assembler.reader(self) -> rfc.Reader {
+  opaque
+  if @state is not :open {
+    return rfc.Reader {
+      limit: @max_message_size,
+      status: @state,
+      close_reason: if @state is :closed(_) and @control.size > 2 { @control[2..] } else { [] },
+    }
+  }
+
+  rfc.Reader {
+    limit: @max_message_size,
+    partial_header: @partial_header,
+    frame: if @incoming is some(incoming) { incoming.meaning() } else { none },
+    kind: @message.kind,
+    message: @message.bytes,
+    control: @control,
+  }
+}
+
+spec fn Incoming.meaning(self) -> rfc.Frame {
+  rfc.Frame {
+    opcode: @opcode.bits,
+    is_final: @is_final,
+    remaining: @remaining,
+    key: @mask.le_bytes(),
+  }
+}
+
+// This is only false in the middle of a push, when a frame is whole but not yet acted on.
+internal spec fn Assembler.is_settled(self) -> Bool {
+  if @incoming is some(incoming) { incoming.remaining > 0 } else { true }
+}
+
+// What pushing the bytes should lead to, with the replies that are already waiting.
+spec fn Assembler.forecast(self, bytes: [u8]) -> rfc.Outcome {
+  rfc.Outcome { reader: @reader(), replies: @output() }.then(@reader().read(bytes))
+}
+
 // Makes an assembler that refuses any message of more than `max_message_size` bytes.
 export fn Assembler.new(max_message_size: Size) -> Assembler {
   claim result.max_message_size == max_message_size and result.state is :open
+  claim result.reader() == rfc.Reader { limit: max_message_size } and result.is_settled()
+  claim result.output().is_empty()
 
   Assembler { max_message_size }
 }
 
-export fn Assembler.status(self) -> Status { @state }
+export fn Assembler.status(self) -> Status {
+  claim result == @reader().status
+
+  @state
+}
 
 // Returns the reason in the peer's closing frame, which is UTF-8, or no bytes if there wasn't one.
 // It's only lent until the assembler is next changed.
 export fn Assembler.close_reason(self) -> [u8] {
+  claim result == @reader().close_reason
+
   if @state is :closed(_) and @control.size > closing.code_size {
     @control[closing.code_size..]
   } else {
@@ -87,19 +136,46 @@ export fn Assembler.push(edit self, bytes: [u8], on_message: fn(Kind, [u8])) -> 
     payload.size <= old @max_message_size and (kind is :binary or is_utf8(payload))
   }
 
+  // It does just what src/rfc.stet does: the same messages in the same order, and the same replies.
+  spec expected = (old @reader()).read(bytes)
+  claim @is_settled() or not old @is_settled()
+  claim if old @is_settled() {
+    @reader() == expected.reader
+      and @output() == old @output() + expected.replies
+      and deliver.calls.size == expected.messages.size
+  }
+
+  claim before deliver(kind, payload, _) {
+    if old @is_settled() {
+      expected.messages.get(deliver.calls.size) == rfc.Message { kind, payload }
+    }
+  }
+
   var at: Size = 0
   while at < bytes.size and @state is :open {
     decreases (bytes.size - at, if @incoming is none { 0 } else { 1 })
+    invariant at <= bytes.size and (@is_settled() or not old @is_settled())
     invariant if @state is :open {
       Assembler.answer_close never called and Assembler.end never called
     }
 
+    invariant if old @is_settled() {
+      (old @forecast(bytes)).after(deliver.calls.size) == @forecast(bytes[at..])
+    }
+
+    spec rest = @forecast(bytes[at..])
     at += @advance(bytes[at..], on_message) catch violation {
       @end(:refused(violation), violation.close_code)
-      break
+      prove if old @is_settled() {
+        rest == rfc.Outcome { reader: @reader(), replies: @output() }
+      }
+
+      return @state
     }
   }
 
+  proof rfc.nothing_follows_the_end(@reader(), bytes[at..])
+  prove @forecast(bytes[at..]) == rfc.Outcome { reader: @reader(), replies: @output() }
   @state
 }
 
@@ -112,19 +188,55 @@ export fn Assembler.output(self) -> [u8] { @outbox.pending() }
 export fn Assembler.consume_output(edit self, count: Size) {
   require count <= @output().size, "more output was consumed than was waiting"
   claim @output() == (old @output())[count..]
+  claim @reader() == old @reader() and @is_settled() == old @is_settled()
 
   @outbox.consume(count)
 }
 
 // Reads as much of one header or payload as it can, and returns how many bytes that took.
 fn Assembler.advance(edit self, bytes: [u8], on_message: fn(Kind, [u8])) -> Size fails Violation {
-  proved require bytes.size > 0
+  proved require bytes.size > 0 and @state is :open
 
   // It takes some bytes or finishes a frame, so the loop in `push` can't be stuck.
   claim if succeeds {
     1 <= result <= bytes.size or result == 0 and old @incoming is not none and @incoming is none
   }
 
+  claim if succeeds { @is_settled() }
+
+  // What was forecast is still to come, less what it delivers.
+  spec expected = old @forecast(bytes)
+  claim if old @is_settled() and succeeds {
+    expected.after(deliver.calls.size) == @forecast(bytes[result..])
+  }
+
+  claim if old @is_settled() and fails violation {
+    (old @reader()).read(bytes) == rfc.refusal(@max_message_size, violation)
+      and @output() == old @output()
+      and deliver never called
+  }
+
+  claim before deliver(kind, payload, _) {
+    if old @is_settled() {
+      expected.messages.get(deliver.calls.size) == rfc.Message { kind, payload }
+    }
+  }
+
+  claim before deliver(kind, payload, _) {
+    payload.size <= old @max_message_size and (kind is :binary or is_utf8(payload))
+  }
+
+  claim before deliver {
+    Assembler.answer_close never called and Assembler.end never called
+  }
+
+  claim if succeeds and @state is :open {
+    Assembler.answer_close never called and Assembler.end never called
+  }
+
+  claim @output().starts_with(old @output())
+
+  proof if @is_settled() { rfc.first_part_is_one_step(@reader(), bytes) }
   used = match @incoming {
     none => @read_header(bytes)
     some(incoming) => @read_payload(incoming, bytes)
@@ -139,8 +251,15 @@ fn Assembler.advance(edit self, bytes: [u8], on_message: fn(Kind, [u8])) -> Size
 fn Assembler.room(self) -> Size { @max_message_size - @message.bytes.size }
 
 fn Assembler.read_header(edit self, bytes: [u8]) -> Size fails Violation {
-  proved require bytes.size > 0 and @incoming is none
+  proved require bytes.size > 0 and @incoming is none and @state is :open
   claim terminates
+
+  spec taken = (old @reader()).first_part(bytes)
+  claim if (old @reader()).with_header(taken) returns next {
+    succeeds and result == taken.size and @reader() == next
+  }
+
+  claim if (old @reader()).with_header(taken) fails violation { fails found and found == violation }
 
   // The message is refused by the call that completes a length for which it has no room, and
   // never for one that fits.
@@ -154,6 +273,13 @@ fn Assembler.read_header(edit self, bytes: [u8]) -> Size fails Violation {
     identical(@message, old @message) and @control.is_empty()
   }
 
+  prove if @partial_header.is_empty() {
+    @partial_header + bytes == bytes and @partial_header + taken == taken
+  }
+
+  prove bytes[..1] == [bytes[0]]
+  proof rfc.header_is_final(taken, bytes[taken.size..], @message.kind is not none, @room())
+  prove taken + bytes[taken.size..] == bytes
   is_mid_message = @message.kind is not none
   room = @room()
   if @partial_header.is_empty() and frame.read_header(bytes, is_mid_message, room) is some(header) {
@@ -188,8 +314,17 @@ fn Assembler.begin_frame(edit self, header: frame.Header) {
 }
 
 fn Assembler.read_payload(edit self, incoming: Incoming, bytes: [u8]) -> Size fails Violation {
-  proved require @incoming == some(incoming)
+  proved require @incoming == some(incoming) and @state is :open
   claim terminates
+
+  spec taken = bytes[..min(bytes.size, incoming.remaining)]
+  claim if (old @reader()).with_payload(incoming.meaning(), taken) returns next {
+    succeeds and result == taken.size and @reader() == next
+  }
+
+  claim if (old @reader()).with_payload(incoming.meaning(), taken) fails violation {
+    fails found and found == violation
+  }
 
   // Each byte goes to its own frame's payload, and a control frame's leaves the message alone.
   spec unmasked = mask.unmasked(bytes[..min(bytes.size, incoming.remaining)], incoming.mask)
@@ -217,7 +352,18 @@ fn Assembler.read_payload(edit self, incoming: Incoming, bytes: [u8]) -> Size fa
 
 fn Assembler.finish_frame(edit self, incoming: Incoming, on_message: fn(Kind, [u8]))
     fails Violation {
-  proved require @incoming == some(incoming)
+  proved require @incoming == some(incoming) and incoming.remaining == 0 and @state is :open
+
+  claim if (old @reader()).finish_any_frame() returns done {
+    succeeds
+      and @reader() == done.reader
+      and @output() == old @output() + done.replies
+      and deliver.calls.size == done.messages.size
+  }
+
+  claim if (old @reader()).finish_any_frame() fails violation {
+    fails found and found == violation and @output() == old @output() and deliver never called
+  }
 
   // A ping is answered with the same bytes, and leaves the message alone.
   claim if incoming.opcode is :ping {
@@ -257,6 +403,11 @@ fn Assembler.answer_close(edit self) fails Violation {
 
 // Drops any unfinished message, and queues the connection's last frame.
 fn Assembler.end(edit self, status: Status, code: u16) {
+  claim if status is :refused(violation) and code == violation.close_code {
+    refusal = rfc.refusal(@max_message_size, violation)
+    @reader() == refusal.reader and @output() == old @output() + refusal.replies
+  }
+
   @state = status
   @incoming = none
   @message.clear()

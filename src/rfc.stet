@@ -39,6 +39,15 @@ pub spec fn Outcome.then(self, next: Outcome) -> Outcome {
   }
 }
 
+// What's left once the first messages have been delivered, or none if there aren't so many.
+pub spec fn Outcome.after(self, delivered: Int) -> Outcome? {
+  if 0 <= delivered <= @messages.size {
+    Outcome { ..self, messages: @messages[delivered..] }
+  } else {
+    none
+  }
+}
+
 // Reads a byte at a time, so it can't matter how the bytes were cut.
 pub spec fn Reader.read(self, bytes: [u8]) -> Outcome {
   opaque

@@ -14,12 +14,62 @@ pub proof fn cuts_do_not_matter(reader: Reader, bytes: [u8], more: [u8]) {
   }
 }
 
+pub proof fn cut_anywhere(reader: Reader, bytes: [u8], at: Int) {
+  require 0 <= at <= bytes.size
+  claim reader.read(bytes)
+    == reader.read(bytes[..at]).then(reader.read(bytes[..at]).reader.read(bytes[at..]))
+
+  prove bytes[..at] + bytes[at..] == bytes
+
+  cuts_do_not_matter(reader, bytes[..at], bytes[at..])
+}
+
 pub proof fn nothing_follows_the_end(reader: Reader, bytes: [u8]) {
   require reader.status is not :open or bytes.size == 0
   claim reader.read(bytes) == Outcome { reader }
 
   unfold reader.read(bytes)
   if bytes.size > 0 { nothing_follows_the_end(reader, bytes[..bytes.size - 1]) }
+}
+
+// As many of the bytes as the library takes in one step.
+pub spec fn Reader.first_part(self, bytes: [u8]) -> [u8] {
+  require bytes.size > 0
+
+  if @frame is some(frame) { return bytes[..max(0, min(bytes.size, frame.remaining))] }
+  if @partial_header.size > 0 { return bytes[..1] }
+  found = @next_header(bytes) catch _ { return bytes }
+  if found is some(whole) { bytes[..whole.size] } else { bytes[..1] }
+}
+
+pub proof fn first_part_is_one_step(reader: Reader, bytes: [u8]) {
+  require bytes.size > 0, if reader.frame is some(frame) { frame.remaining > 0 }
+
+  spec taken = reader.first_part(bytes)
+  claim taken.size > 0 and taken == bytes[..taken.size]
+  claim reader.read(taken) == reader.step(taken)
+  claim reader.read(bytes)
+    == reader.step(taken).then(reader.step(taken).reader.read(bytes[taken.size..]))
+  claim if reader.step(taken).reader.status is not :open {
+    reader.read(bytes) == reader.step(taken)
+  }
+
+  prove taken + bytes[taken.size..] == bytes
+  prove if reader.partial_header.size == 0 {
+    reader.partial_header + bytes == bytes and reader.partial_header + taken == taken
+  }
+
+  header_is_final(
+    taken,
+    bytes[taken.size..],
+    reader.kind is not none,
+    reader.limit - reader.message.size,
+  )
+  one_part_is_one_step(reader, taken)
+  cut_anywhere(reader, bytes, taken.size)
+  if reader.step(taken).reader.status is not :open {
+    nothing_follows_the_end(reader.step(taken).reader, bytes[taken.size..])
+  }
 }
 
 // True if the bytes don't go past the end of the payload or the header that's arriving.
@@ -34,7 +84,7 @@ pub spec fn Reader.is_one_part(self, bytes: [u8]) -> Bool {
 
 // The library takes as much of one header or payload as it has, where `read` takes a byte.
 pub proof fn one_part_is_one_step(reader: Reader, bytes: [u8]) {
-  require bytes.size > 0, reader.is_one_part(bytes)
+  require bytes.size > 0, bytes.size == 1 or reader.is_one_part(bytes)
   decreases bytes.size
   claim reader.read(bytes) == reader.step(bytes)
 

@@ -1,7 +1,8 @@
 // Claims about a daemon's use of the library. A function can't make a claim about the callback that
 // it's given, so these are on callers, which pass the real `push` a callback of their own.
 
-import ./wsassembler { Assembler, Kind }
+import ./src/rfc
+import ./wsassembler { Assembler, Kind, Status }
 
 // Stands for the daemon's callback.
 fn on_message(_kind: Kind, _payload: [u8]) {}
@@ -16,5 +17,72 @@ pub fn push_once(edit assembler: Assembler, bytes: [u8]) {
   // A push always ends, if the callback does.
   claim terminates
 
+  // The callback itself gets the plain reader's messages.
+  spec expected = (old assembler.reader()).read(bytes)
+  claim before on_message(kind, payload) {
+    if old assembler.is_settled() {
+      expected.messages.get(on_message.calls.size) == rfc.Message { kind, payload }
+    }
+  }
+
+  claim if old assembler.is_settled() {
+    assembler.is_settled()
+      and assembler.reader() == expected.reader
+      and assembler.output() == old assembler.output() + expected.replies
+      and on_message.calls.size == expected.messages.size
+  }
+
   _ = assembler.push(bytes, (kind, payload) => on_message(kind, payload))
+}
+
+pub type Call = push(List<u8>) | drain(Size)
+
+// `replies` has those that were sent, and then those still waiting.
+pub data Ending { replies: List<u8>, status: Status, close_reason: List<u8> }
+
+// Runs a whole connection, with pushes and drains of any sizes in any order.
+pub fn serve(limit: Size, calls: [Call]) -> Ending {
+  // All that comes of it is what the plain reader makes of the whole stream.
+  spec expected = rfc.Reader { limit }.read(stream(calls))
+  claim on_message.calls.size == expected.messages.size
+  claim before on_message(kind, payload) {
+    expected.messages.get(on_message.calls.size) == rfc.Message { kind, payload }
+  }
+
+  claim result.replies == expected.replies
+  claim result.status == expected.reader.status
+    and result.close_reason == expected.reader.close_reason
+
+  var assembler = Assembler(limit), sent = List<u8>()
+  for at, call in calls {
+    spec rest = assembler.reader().read(stream(calls[at..]))
+
+    invariant assembler.is_settled() and expected.reader == rest.reader
+    invariant expected.replies == sent + assembler.output() + rest.replies
+    invariant on_message.calls.size <= expected.messages.size
+      and expected.messages[on_message.calls.size..] == rest.messages
+
+    prove calls[at..][1..] == calls[at + 1..]
+    match call {
+      :push(bytes) => {
+        proof rfc.cuts_do_not_matter(assembler.reader(), bytes, stream(calls[at + 1..]))
+        push_once(edit assembler, bytes)
+      }
+      :drain(most) => {
+        count = min(most, assembler.output().size)
+        sent.extend(assembler.output()[..count])
+        assembler.consume_output(count)
+      }
+    }
+  }
+
+  proof rfc.nothing_follows_the_end(assembler.reader(), stream(calls[calls.size..]))
+  sent.extend(assembler.output())
+  Ending { replies: sent, status: assembler.status(), close_reason: assembler.close_reason() }
+}
+
+// All the bytes that are pushed.
+spec fn stream(calls: [Call]) -> [u8] {
+  first = calls.first() else return []
+  if first is :push(bytes) { bytes + stream(calls[1..]) } else { stream(calls[1..]) }
 }

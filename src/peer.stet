@@ -1,0 +1,168 @@
+// The rules from the peer's side. The plain reader in rfc.stet could share a mistake with the code,
+// so this describes how a client writes its frames, and proves that the reader gives back what the
+// client meant. None of this is built.
+
+part proofs/peer
+
+import ./message { Kind }
+import ./rfc { Message, Outcome, Reader }
+import ./utf8
+
+// A frame's payload, and the key that the peer chose to mask it with.
+pub spec data Payload { bytes: [u8], key: [u8; 4] }
+
+// What may come before a message's last fragment.
+pub spec type Part = fragment(Payload) | ping(Payload) | pong(Payload)
+
+// A message that has yet to be finished. If it has no fragment, it has yet to be begun.
+pub spec data Opening { kind: Kind, parts: [Part] }
+
+pub spec data Whole { opening: Opening, last: Payload }
+
+// Any valid stream, up to any point between two frames.
+pub spec data Conversation { finished: [Whole], unfinished: Opening }
+
+// Every message arrives once, whole and in order, and every ping is answered with its own bytes.
+pub proof fn all_that_is_sent_arrives(limit: Size, sent: Conversation) {
+  require sent.is_valid(limit)
+
+  spec outcome = Reader { limit }.read(sent.wire())
+  claim outcome.messages == sent.messages() and outcome.replies == sent.pongs()
+  claim outcome.reader.status is :open
+
+  conversation_is_read(limit, sent)
+}
+
+// A fragment that makes its message too long is refused at its length, even if `rest` is empty.
+pub proof fn oversized_message_is_refused(
+  limit: Size,
+  sent: Conversation,
+  is_final: Bool,
+  size: Int,
+  rest: [u8],
+) {
+  require sent.is_valid(limit), 0 <= size < 1 << 63, sent.unfinished.joined().size + size > limit
+
+  spec outcome = Reader { limit }.read(
+    sent.wire() + (declaration(is_final, sent.unfinished.next_opcode(), size) + rest)
+  )
+  claim outcome.reader.status is :refused(:too_big) and outcome.messages == sent.messages()
+  claim outcome.replies == sent.pongs() + [0x88, 2, 0x03, 0xf1]
+
+  conversation_is_read(limit, sent)
+  opcode = sent.unfinished.next_opcode()
+  rfc.cuts_do_not_matter(Reader { limit }, sent.wire(), declaration(is_final, opcode, size) + rest)
+  long_declaration_is_refused(
+    Reader { limit }.read(sent.wire()).reader,
+    is_final,
+    opcode,
+    size,
+    rest,
+  )
+}
+
+// No message is delivered after a closing frame, whatever is in it and whatever follows it.
+pub proof fn closing_frame_is_the_end(limit: Size, sent: Conversation, close: Payload, rest: [u8]) {
+  require sent.is_valid(limit), close.bytes.size <= 125
+
+  spec outcome = Reader { limit }.read(sent.wire() + frame(true, 8, close) + rest)
+  claim outcome.reader.status is not :open and outcome.messages == sent.messages()
+  claim if rfc.close_code(close.bytes) returns code {
+    outcome.reader.status == :closed(code)
+      and outcome.replies == sent.pongs() + reply(0x88, close.bytes[..min(2, close.bytes.size)])
+  }
+
+  conversation_is_read(limit, sent)
+  rfc.cuts_do_not_matter(Reader { limit }, sent.wire(), frame(true, 8, close))
+  control_frame_is_read(Reader { limit }.read(sent.wire()).reader, 8, close)
+  rfc.cuts_do_not_matter(Reader { limit }, sent.wire() + frame(true, 8, close), rest)
+  rfc.nothing_follows_the_end(
+    Reader { limit }.read(sent.wire() + frame(true, 8, close)).reader,
+    rest,
+  )
+}
+
+// A header as far as its length (section 5.2).
+spec fn declaration(is_final: Bool, opcode: u8, size: Int) -> [u8] {
+  opaque
+  first = u8.wrap(opcode + if is_final { 128 } else { 0 })
+  if size < 126 { return [first, u8.wrap(128 + size)] }
+  if size < 65536 {
+    [first, 254] + big_endian_bytes(size, 2)
+  } else {
+    [first, 255] + big_endian_bytes(size, 8)
+  }
+}
+
+spec fn frame(is_final: Bool, opcode: u8, payload: Payload) -> [u8] {
+  opaque
+  declaration(is_final, opcode, payload.bytes.size)
+    + payload.key
+    + rfc.masked(payload.bytes, payload.key)
+}
+
+spec fn reply(first: u8, bytes: [u8]) -> [u8] { [first, u8.wrap(bytes.size)] + bytes }
+
+spec fn Opening.earlier(self) -> Opening {
+  Opening { ..self, parts: @parts[..max(0, @parts.size - 1)] }
+}
+
+spec fn Opening.next_opcode(self) -> u8 {
+  if @parts.any(item => item is :fragment(_)) { 0 } else if @kind is :text { 1 } else { 2 }
+}
+
+spec fn Opening.wire(self) -> [u8] {
+  decreases @parts.size
+
+  last = @parts.last() else return []
+  @earlier().wire() + match last {
+    :fragment(payload) => frame(false, @earlier().next_opcode(), payload)
+    :ping(payload) => frame(true, 9, payload)
+    :pong(payload) => frame(true, 10, payload)
+  }
+}
+
+spec fn Opening.joined(self) -> [u8] {
+  @parts.flat_map(item => if item is :fragment(payload) { payload.bytes } else { [] })
+}
+
+spec fn Opening.pongs(self) -> [u8] {
+  @parts.flat_map(item => if item is :ping(payload) { reply(0x8a, payload.bytes) } else { [] })
+}
+
+spec fn Opening.has_short_controls(self) -> Bool {
+  every item in @parts {
+    if item is :ping(payload) | :pong(payload) { payload.bytes.size <= 125 }
+  }
+}
+
+spec fn Opening.is_valid(self, limit: Int) -> Bool {
+  @has_short_controls()
+    and @joined().size <= limit
+    and (@kind is :binary or utf8.can_become_text(@joined()))
+}
+
+spec fn Whole.wire(self) -> [u8] { @opening.wire() + frame(true, @opening.next_opcode(), @last) }
+
+spec fn Whole.message(self) -> Message {
+  Message { kind: @opening.kind, payload: @opening.joined() + @last.bytes }
+}
+
+spec fn Whole.is_valid(self, limit: Int) -> Bool {
+  Message { kind, payload } = @message()
+  @opening.has_short_controls() and payload.size <= limit and (kind is :binary or is_utf8(payload))
+}
+
+spec fn Conversation.wire(self) -> [u8] {
+  @finished.flat_map(whole => whole.wire()) + @unfinished.wire()
+}
+
+spec fn Conversation.messages(self) -> [Message] { @finished.map(whole => whole.message()) }
+
+spec fn Conversation.pongs(self) -> [u8] {
+  @finished.flat_map(whole => whole.opening.pongs()) + @unfinished.pongs()
+}
+
+spec fn Conversation.is_valid(self, limit: Int) -> Bool {
+  @unfinished.is_valid(limit) and every whole in @finished { whole.is_valid(limit) }
+}

@@ -65,13 +65,17 @@ pub fn serve(limit: Size, calls: [Call]) -> Ending {
     prove calls[at..][1..] == calls[at + 1..]
     match call {
       :push(bytes) => {
+        prove stream(calls[at..]) == bytes + stream(calls[at + 1..])
         proof rfc.cuts_do_not_matter(assembler.reader(), bytes, stream(calls[at + 1..]))
         push_once(edit assembler, bytes)
       }
       :drain(most) => {
+        prove stream(calls[at..]) == stream(calls[at + 1..])
+        spec replies = sent + assembler.output()
         count = min(most, assembler.output().size)
         sent.extend(assembler.output()[..count])
         assembler.consume_output(count)
+        prove sent + assembler.output() == replies
       }
     }
   }
@@ -83,6 +87,7 @@ pub fn serve(limit: Size, calls: [Call]) -> Ending {
 
 // All the bytes that are pushed.
 spec fn stream(calls: [Call]) -> [u8] {
+  opaque
   first = calls.first() else return []
   if first is :push(bytes) { bytes + stream(calls[1..]) } else { stream(calls[1..]) }
 }

@@ -138,9 +138,9 @@ export fn Assembler.push(edit self, bytes: [u8], on_message: fn(Kind, [u8])) -> 
 
   // It does just what src/rfc.stet does: the same messages in the same order, and the same replies.
   spec expected = (old @reader()).read(bytes)
-  claim @is_settled() or not old @is_settled()
   claim if old @is_settled() {
-    @reader() == expected.reader
+    @is_settled()
+      and @reader() == expected.reader
       and @output() == old @output() + expected.replies
       and deliver.calls.size == expected.messages.size
   }
@@ -268,7 +268,9 @@ fn Assembler.read_header(edit self, bytes: [u8]) -> Size fails Violation {
   claim if is_over { fails }
   claim if fails :too_big { is_over }
 
-  // A control frame's header leaves the message alone, and begins an empty payload.
+  // A header that's only partly there leaves the message alone. So does a control frame's, which
+  // begins an empty payload.
+  claim if @incoming is none { identical(@message, old @message) }
   claim if @incoming is some(incoming) and incoming.opcode.is_control {
     identical(@message, old @message) and @control.is_empty()
   }

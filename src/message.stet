@@ -43,7 +43,6 @@ pub fn Draft.add(edit self, masked: [u8], key: u32) fails Violation {
   mask.append_unmasked(edit @bytes, masked, key)
   if @kind is some(:text) {
     proof utf8.whole_start_is_ignored(@bytes[..@checked], @bytes[@checked..])
-    prove @bytes[..@checked] + @bytes[@checked..] == @bytes
     whole = utf8.whole_size(@bytes[@checked..]) else fail :invalid_utf8
     proof utf8_join(@bytes[..@checked], @bytes[@checked..][..whole])
     @checked += whole

@@ -47,13 +47,7 @@ proof fn declaration_is_read(reader: Reader, is_final: Bool, opcode: u8, size: I
 
   unfold declaration(is_final, opcode, size)
   prove reader.partial_header + (start + rest) == start + rest
-  if size >= 65536 {
-    prove (start + rest)[2..10] == big_endian_bytes(size, 8)
-    prove big_endian((start + rest)[2..10]) == size
-  } else if size >= 126 {
-    prove (start + rest)[2..4] == big_endian_bytes(size, 2)
-    prove big_endian((start + rest)[2..4]) == size
-  }
+  if size >= 65536 { prove (start + rest)[2..10] == big_endian_bytes(size, 8) }
 }
 
 proof fn long_declaration_is_refused(
@@ -169,10 +163,7 @@ proof fn opening_is_read(reader: Reader, limit: Int, opening: Opening) {
     and outcome.messages.size == 0
     and outcome.replies == opening.pongs()
 
-  if opening.parts.size == 0 {
-    rfc.nothing_follows_the_end(reader, opening.wire())
-    return
-  }
+  if opening.parts.size == 0 { return }
 
   (earlier, last) = (opening.earlier(), opening.parts[opening.parts.size - 1])
   prove opening.parts == earlier.parts + [last]
@@ -202,7 +193,6 @@ proof fn message_is_read(reader: Reader, limit: Int, whole: Whole) {
   opening = whole.opening
   if opening.kind is :text {
     utf8.no_other_ending_helps(opening.joined(), whole.last.bytes)
-    utf8.no_other_ending_helps(whole.message().payload, [])
   }
 
   opening_is_read(reader, limit, opening)
@@ -224,13 +214,9 @@ proof fn messages_are_read(limit: Size, wholes: [Whole]) {
     and outcome.messages == wholes.map(whole => whole.message())
     and outcome.replies == wholes.flat_map(whole => whole.opening.pongs())
 
-  if wholes.size == 0 {
-    rfc.nothing_follows_the_end(Reader { limit }, wholes.flat_map(whole => whole.wire()))
-    return
-  }
+  if wholes.size == 0 { return }
 
   (earlier, last) = (wholes[..wholes.size - 1], wholes[wholes.size - 1])
-  prove wholes == earlier + [last]
   wire = earlier.flat_map(whole => whole.wire())
   messages_are_read(limit, earlier)
   message_is_read(Reader { limit }.read(wire).reader, limit, last)

@@ -4,9 +4,7 @@ part of rfc
 pub proof fn cuts_do_not_matter(reader: Reader, bytes: [u8], more: [u8]) {
   claim reader.read(bytes + more) == reader.read(bytes).then(reader.read(bytes).reader.read(more))
 
-  unfold reader.read(bytes).reader.read(more)
   if more.size > 0 {
-    unfold reader.read(bytes + more)
     prove (bytes + more)[..bytes.size + more.size - 1] == bytes + more[..more.size - 1]
     cuts_do_not_matter(reader, bytes, more[..more.size - 1])
   } else {
@@ -19,8 +17,6 @@ pub proof fn cut_anywhere(reader: Reader, bytes: [u8], at: Int) {
   claim reader.read(bytes)
     == reader.read(bytes[..at]).then(reader.read(bytes[..at]).reader.read(bytes[at..]))
 
-  prove bytes[..at] + bytes[at..] == bytes
-
   cuts_do_not_matter(reader, bytes[..at], bytes[at..])
 }
 
@@ -28,7 +24,6 @@ pub proof fn nothing_follows_the_end(reader: Reader, bytes: [u8]) {
   require reader.status is not :open or bytes.size == 0
   claim reader.read(bytes) == Outcome { reader }
 
-  unfold reader.read(bytes)
   if bytes.size > 0 { nothing_follows_the_end(reader, bytes[..bytes.size - 1]) }
 }
 
@@ -54,17 +49,6 @@ pub proof fn first_part_is_one_step(reader: Reader, bytes: [u8]) {
     reader.read(bytes) == reader.step(taken)
   }
 
-  prove taken + bytes[taken.size..] == bytes
-  prove if reader.partial_header.size == 0 {
-    reader.partial_header + bytes == bytes and reader.partial_header + taken == taken
-  }
-
-  header_is_final(
-    taken,
-    bytes[taken.size..],
-    reader.kind is not none,
-    reader.limit - reader.message.size,
-  )
   one_part_is_one_step(reader, taken)
   cut_anywhere(reader, bytes, taken.size)
   if reader.step(taken).reader.status is not :open {
@@ -89,8 +73,6 @@ pub proof fn one_part_is_one_step(reader: Reader, bytes: [u8]) {
   claim reader.read(bytes) == reader.step(bytes)
 
   (start, last) = (bytes[..bytes.size - 1], [bytes[bytes.size - 1]])
-  prove bytes == start + last
-  unfold reader.read(bytes)
   if start.size == 0 or reader.status is not :open {
     nothing_follows_the_end(reader, start)
   } else {
@@ -136,9 +118,6 @@ pub proof fn header_is_final(bytes: [u8], more: [u8], is_mid_message: Bool, room
       and found.size <= bytes.size {
     header(bytes, is_mid_message, room) == found
   }
-
-  prove if bytes.size >= 4 { (bytes + more)[2..4] == bytes[2..4] }
-  prove if bytes.size >= 10 { (bytes + more)[2..10] == bytes[2..10] }
 }
 
 proof fn payload_steps_join(reader: Reader, frame: Frame, bytes: [u8], more: [u8]) {

@@ -35,10 +35,7 @@ proof fn start_can_be_finished(bytes: [u8], at: Int) {
     [filler, filler, filler]
   }
 
-  prove is_utf8(bytes[at..] + rest)
   utf8_join(bytes[..at], bytes[at..] + rest)
-  prove bytes[..at] + (bytes[at..] + rest) == bytes + rest
-  unfold can_become_text(bytes)
 }
 
 proof fn prefix_is_text_so_far(bytes: [u8], rest: [u8]) {
@@ -58,9 +55,7 @@ proof fn prefix_is_text_so_far(bytes: [u8], rest: [u8]) {
   }
 
   if size >= 3 { no_character_is_longer(whole, size - 3) }
-  prove count <= size and not is_continuation_byte(whole, size - count)
   utf8_part(whole, 0, size - count)
-  prove whole[0..size - count] == bytes[..size - count]
   prove count == 0 or is_start(bytes[size - count..])
 }
 
@@ -73,7 +68,6 @@ proof fn no_character_is_longer(text: [u8], at: Int) {
     and is_continuation_byte(text, at + 3))
 
   if text.size > 0 {
-    utf8_rest(text)
     width = utf8_width(text[0])
     if at >= width { no_character_is_longer(text[width..], at - width) }
   }
@@ -102,6 +96,7 @@ pub proof fn no_other_ending_helps(bytes: [u8], rest: [u8]) {
   require is_utf8(bytes + rest)
   claim can_become_text(bytes)
 
+  // The bytes stop at most three bytes into a character, which a filler can then finish.
   prefix_is_text_so_far(bytes, rest)
   if ends_in_start(bytes, 1) { start_can_be_finished(bytes, bytes.size - 1) }
   if ends_in_start(bytes, 2) { start_can_be_finished(bytes, bytes.size - 2) }
@@ -120,23 +115,16 @@ pub proof fn whole_start_is_ignored(start: [u8], bytes: [u8]) {
   claim is_utf8(start + bytes) == is_utf8(bytes)
   claim can_become_text(start + bytes) == can_become_text(bytes)
 
-  valid_start_is_ignored(start, bytes)
   valid_start_is_ignored(start, bytes + ending(bytes))
   valid_start_is_ignored(start, bytes + ending(start + bytes))
-  if can_become_text(bytes) { no_other_ending_helps(start + bytes, ending(bytes)) }
-  if can_become_text(start + bytes) { no_other_ending_helps(bytes, ending(start + bytes)) }
 }
 
 proof fn valid_start_is_ignored(start: [u8], bytes: [u8]) {
   require is_utf8(start)
   claim is_utf8(start + bytes) == is_utf8(bytes)
 
-  if is_utf8(bytes) { utf8_join(start, bytes) }
   if start.size > 0 and is_utf8(start + bytes) {
-    utf8_rest(start)
-    utf8_rest(start + bytes)
     width = utf8_width(start[0])
-    prove (start + bytes)[width..] == start[width..] + bytes
     valid_start_is_ignored(start[width..], bytes)
   }
 }

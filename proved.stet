@@ -67,22 +67,41 @@ pub fn serve(limit: Size, calls: [Call]) -> Ending {
       :push(bytes) => {
         prove stream(calls[at..]) == bytes + stream(calls[at + 1..])
         proof rfc.cuts_do_not_matter(assembler.reader(), bytes, stream(calls[at + 1..]))
+
+        // Without these steps, the search takes a minute.
+        spec now = assembler.reader().read(bytes)
+        spec later = now.reader.read(stream(calls[at + 1..]))
+        spec waiting = assembler.output()
+        prove expected.replies == sent + (waiting + now.replies) + later.replies
         push_once(edit assembler, bytes)
+        prove assembler.reader() == now.reader and assembler.output() == waiting + now.replies
+        prove expected.replies == sent + assembler.output() + later.replies
       }
       :drain(most) => {
         prove stream(calls[at..]) == stream(calls[at + 1..])
-        spec replies = sent + assembler.output()
-        count = min(most, assembler.output().size)
-        sent.extend(assembler.output()[..count])
-        assembler.consume_output(count)
-        prove sent + assembler.output() == replies
+        drain(edit assembler, most, edit sent)
       }
     }
   }
 
   proof rfc.nothing_follows_the_end(assembler.reader(), stream(calls[calls.size..]))
-  sent.extend(assembler.output())
-  Ending { replies: sent, status: assembler.status(), close_reason: assembler.close_reason() }
+  prove assembler.reader() == expected.reader and sent + assembler.output() == expected.replies
+  Ending {
+    replies: sent + assembler.output(),
+    status: assembler.status(),
+    close_reason: assembler.close_reason(),
+  }
+}
+
+// Sends as much of the output as a socket with room for `most` bytes takes.
+fn drain(edit assembler: Assembler, most: Size, edit sent: List<u8>) {
+  claim sent + assembler.output() == old sent + old assembler.output()
+  claim assembler.reader() == old assembler.reader()
+    and assembler.is_settled() == old assembler.is_settled()
+
+  count = min(most, assembler.output().size)
+  sent.extend(assembler.output()[..count])
+  assembler.consume_output(count)
 }
 
 // All the bytes that are pushed.

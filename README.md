@@ -6,7 +6,7 @@ the opening handshake.
 
 ## Build it and try it
 
-    stet build --lib c wsassembler.stet -o dist/c
+    stet release wsassembler.stet --lib c -o dist/c
     cc -O2 -Idist/c examples/chat.c dist/c/wsassembler_rt.c dist/c/libwsassembler.a -pthread -o dist/chat
     python3 examples/peer.py dist/chat
 
@@ -16,6 +16,11 @@ peer sends it two fragments with a ping between them, a closing frame, and one m
     text: Hello, world
     closed: 1000 bye
     replies: 8a 02 68 69 88 02 03 e8
+
+The release proves the claims first, which takes a minute or two on a new machine, and its header
+lists them as proved. It still lists one, that the limit never changes, as "not proved", though
+`stet prove --list-claims -v` shows that one proved in each method. `stet build` takes the same
+arguments and is quicker, but it runs no proofs, so its header calls every claim "not proved".
 
 ## Use it
 

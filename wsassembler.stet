@@ -28,6 +28,9 @@ pub type Status =
 type Incoming { opcode: Opcode, is_final: Bool, remaining: Size, mask: u32 }
 
 // The receiving side of one connection.
+//
+// `stet build` runs no proofs, so its C header lists every claim as "not proved". The header from
+// `stet release` has the prover's verdicts.
 pub type Assembler {
   max_message_size: Size,
   state: Status = :open,
@@ -47,6 +50,7 @@ pub type Assembler {
       @message.kind is not none and incoming.remaining <= @max_message_size - @message.bytes.size
     }
   }
+  // `stet prove` proves this in each method, though even a release's header lists it as not proved.
   claim every method { @max_message_size == old @max_message_size }
 
 // The reader in src/rfc.stet that this assembler stands for.
@@ -136,8 +140,9 @@ export fn Assembler.push(edit self, bytes: [u8], on_message: fn(Kind, [u8])) -> 
     payload.size <= old @max_message_size and (kind is :binary or is_utf8(payload))
   }
 
-  // It does just what src/rfc.stet does: the same messages in the same order, and the same replies.
   spec expected = (old @reader()).read(bytes)
+
+  // It does just what the plain reader in src/rfc.stet does. A host only sees settled assemblers.
   claim if old @is_settled() {
     @is_settled()
       and @reader() == expected.reader
@@ -145,6 +150,7 @@ export fn Assembler.push(edit self, bytes: [u8], on_message: fn(Kind, [u8])) -> 
       and deliver.calls.size == expected.messages.size
   }
 
+  // Each delivery is that reader's next message.
   claim before deliver(kind, payload, _) {
     if old @is_settled() {
       expected.messages.get(deliver.calls.size) == rfc.Message { kind, payload }

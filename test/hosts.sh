@@ -2,17 +2,20 @@
 # Builds the library for C, and runs its callers. It starts in the package's folder.
 set -eu
 
-stet build --lib c wsassembler.stet -o dist/c
+# This build runs no proofs, so it's kept out of dist/, where README.md puts a release.
+mkdir -p tmp/hosts
+stet build --lib c wsassembler.stet -o tmp/hosts/c
 
 link() {
-  cc -O2 -Wall -Wextra -Werror -Idist/c "$@" dist/c/wsassembler_rt.c dist/c/libwsassembler.a -pthread
+  cc -O2 -Wall -Wextra -Werror -Itmp/hosts/c "$@" \
+    tmp/hosts/c/wsassembler_rt.c tmp/hosts/c/libwsassembler.a -pthread
 }
 
-link examples/chat.c -o dist/chat
+link examples/chat.c -o tmp/hosts/chat
 PYTHONPATH=examples python3 -B test/test_chat.py
 
-link test/api.c -o dist/api
-dist/api
+link test/api.c -o tmp/hosts/api
+tmp/hosts/api
 
-link test/load.c -o dist/load
-dist/load
+link test/load.c -o tmp/hosts/load
+tmp/hosts/load

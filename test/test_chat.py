@@ -9,13 +9,14 @@ import unittest
 
 from peer import BINARY, CLOSE, CONTINUATION, PING, TEXT, connect, frame, read_to_end
 
+CHAT = "tmp/hosts/chat"
 LIMIT = 1 << 20
 
 
 def converse(wire, head_start=0):
     """Returns what the daemon printed and replied, and whether the sender was held up at first."""
     with tempfile.TemporaryFile() as printed:
-        connection, daemon = connect("dist/chat", printed)
+        connection, daemon = connect(CHAT, printed)
         with connection:
             connection.settimeout(60)
 
@@ -36,7 +37,7 @@ def converse(wire, head_start=0):
 
 class Chat(unittest.TestCase):
     def test_the_demo(self):
-        printed = subprocess.check_output([sys.executable, "-B", "examples/peer.py", "dist/chat"])
+        printed = subprocess.check_output([sys.executable, "-B", "examples/peer.py", CHAT])
         self.assertEqual(
             printed,
             b"text: Hello, world\nclosed: 1000 bye\nreplies: 8a 02 68 69 88 02 03 e8\n",

@@ -48,27 +48,48 @@ Keep one `wsassembler_Assembler` for each connection. dist/c/wsassembler.h has t
 
 ## What's proved
 
-- No bytes from a peer make the library panic, or read or write out of bounds.
+These hold for every limit, however the bytes are cut into pushes, and however little of the output
+is drained at a time.
+
+- Every message that a client validly sends within the limit reaches the callback once, whole, in
+  order and with its kind, whatever its fragments and masks, and whatever pings and pongs come
+  between them.
+- Each of those pings is answered with its own bytes. Replies leave whole and in order.
+- A message that's too long is refused with 1009 at the last byte of the length that shows it.
 - No message that's delivered is over the limit, and no text that's delivered is invalid UTF-8.
+  Text is refused at the first byte after which nothing could make it valid.
 - Once a closing frame has been read, or the peer refused, no message is delivered, and later pushes
-  change nothing.
-- A header is refused once it's read as far as a length that the message has no room for, without
-  its mask or its payload. One that fits is never called too big.
-- A control frame's header and payload leave the message around it alone. So does answering a ping,
-  which queues a pong with exactly the payload that was gathered.
-- Each piece of a payload is unmasked correctly for the mask that it's given, and is added to the
-  end of its own message or control frame.
-- A push never changes replies that are already waiting, and consuming drops just the bytes asked.
+  change nothing. A valid closing frame is answered with its own code.
+- No bytes from a peer make the library panic, or read or write out of bounds, unless memory runs
+  out. Every push ends, if the callback does.
+
+The proof has two halves, which meet at a plain reader that takes a byte at a time and is never
+built (src/rfc.stet).
+
+| File | What it proves |
+|-|-|
+| proved.stet | On any bytes at all, a connection gives the callback just the plain reader's messages, and has its replies, status and close reason. This rests on the claims in wsassembler.stet. |
+| src/peer.stet | The plain reader gives back what a client meant, refuses an oversized message at its length, and stops at a closing frame. |
+
+### Where the proofs stop
+
+- For a stream that breaks the protocol in some other way, and for which close codes are valid, the
+  library is only proved to agree with the plain reader. That this follows RFC 6455 is tested.
+- The claims about the callback itself, and that a push ends, are proved with a stand-in written in
+  Stet. So a release still prints that `push` has a loop that isn't proved to terminate.
+- They're about the Stet source. The compiler, the generated C and the example aren't proved, and
+  the daemon has to keep the rules under "Use it".
+- A limit or a count that's out of range is checked at run time, on every call.
 
 ## What's only tested
 
-The proofs are about single steps, and about what's never delivered. That the steps add up, so that
-every valid message arrives once, whole and in order, and every ping is answered, is tested against
-a plain model of the RFC (tests/model.tests), on streams that are cut and damaged at random. So are
-reading a header's opcode and mask, the other protocol errors, the closing frame's code and reply,
-and refusing text at its first impossible byte. Each step of a push is proved to make progress, but
-that a whole push ends is only tested.
+tests/model.tests compares the library with a second model of the RFC, on streams that are cut and
+damaged at random, with messages of up to 100 KB. tests/sizes.tests tries every size of control
+frame, and every size of message and piece up to 4,200 bytes.
 
-test/hosts.sh tests the built library from C: the example over a real socket, the memory that it
-holds, and large streams. For those it prints the speed, which on one core of a Xeon was about 50 ns
-for a 60-byte ASCII message, and 2.5 to 6 GB/s for messages of 60 KB.
+Memory, speed and the calls from C are only tested. test/hosts.sh runs the example over a real
+socket, and checks the memory that the built library holds, and large streams. For those it prints
+the speed, which on one core of a Xeon was about 50 ns for a 60-byte ASCII message, and 2.5 to 6 GB/s
+for messages of 60 KB.
+
+slow/release.sh, which the gate doesn't run, tries this page's commands and checks the header.

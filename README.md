@@ -17,7 +17,7 @@ peer sends it two fragments with a ping between them, a closing frame, and one m
     closed: 1000 bye
     replies: 8a 02 68 69 88 02 03 e8
 
-The release proves the claims first, which takes a minute or two on a new machine, and its header
+The release proves the claims first, which takes a few minutes on a new machine, and its header
 lists them as proved. It still lists one, that the limit never changes, as "not proved", though
 `stet prove --list-claims -v` shows that one proved in each method. `stet build` takes the same
 arguments and is quicker, but it runs no proofs, so its header calls every claim "not proved".

@@ -35,6 +35,16 @@ def converse(wire, head_start=0):
         return printed.read().decode(), replies, was_held_up
 
 
+def hang_up_after(wire):
+    """Returns the daemon's exit code and what it printed, for a peer that's gone before it reads."""
+    ours, theirs = socket.socketpair()
+    with ours:
+        ours.sendall(wire)
+    with theirs:
+        daemon = subprocess.run([CHAT], stdin=theirs, stdout=subprocess.PIPE, timeout=60)
+    return daemon.returncode, daemon.stdout.decode()
+
+
 class Chat(unittest.TestCase):
     def test_the_demo(self):
         printed = subprocess.check_output([sys.executable, "-B", "examples/peer.py", CHAT])
@@ -62,6 +72,11 @@ class Chat(unittest.TestCase):
     def test_a_connection_that_drops_in_a_message(self):
         printed, replies, _ = converse(frame(PING, b"") + frame(TEXT, b"cut off")[:-1])
         self.assertEqual((printed, replies), ("dropped without a closing frame\n", b"\x8a\x00"))
+
+    def test_a_peer_that_hangs_up_without_its_replies_is_still_heard(self):
+        long_enough_for_two_reads = frame(BINARY, bytes(20_000))
+        wire = frame(PING, b"") + long_enough_for_two_reads + frame(CLOSE, b"\x03\xe8bye")
+        self.assertEqual(hang_up_after(wire), (0, "binary: 20000 bytes\nclosed: 1000 bye\n"))
 
 
 unittest.main()

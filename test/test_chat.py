@@ -35,14 +35,39 @@ def converse(wire, head_start=0):
         return printed.read().decode(), replies, was_held_up
 
 
-def hang_up_after(wire):
-    """Returns the daemon's exit code and what it printed, for a peer that's gone before it reads."""
+def hang_up_at_once(wire, printed):
     ours, theirs = socket.socketpair()
-    with ours:
-        ours.sendall(wire)
     with theirs:
-        daemon = subprocess.run([CHAT], stdin=theirs, stdout=subprocess.PIPE, timeout=60)
-    return daemon.returncode, daemon.stdout.decode()
+        with ours:
+            ours.sendall(wire)
+        return subprocess.Popen([CHAT], stdin=theirs, stdout=printed)
+
+
+def hang_up_with_a_reply_unread(wire, printed):
+    connection, daemon = connect(CHAT, printed)
+    with connection:
+        connection.settimeout(60)
+        connection.sendall(frame(PING, b""))
+        connection.recv(1, socket.MSG_PEEK)
+        connection.sendall(wire)
+    return daemon
+
+
+def stop_reading(wire, printed):
+    connection, daemon = connect(CHAT, printed)
+    with connection:
+        connection.settimeout(60)
+        connection.shutdown(socket.SHUT_RD)
+        connection.sendall(wire)
+    return daemon
+
+
+def heard(leave, wire):
+    """Returns the daemon's exit code and what it printed, for a peer that sends and leaves."""
+    with tempfile.TemporaryFile() as printed:
+        code = leave(wire, printed).wait(60)
+        printed.seek(0)
+        return code, printed.read().decode()
 
 
 class Chat(unittest.TestCase):
@@ -76,7 +101,34 @@ class Chat(unittest.TestCase):
     def test_a_peer_that_hangs_up_without_its_replies_is_still_heard(self):
         long_enough_for_two_reads = frame(BINARY, bytes(20_000))
         wire = frame(PING, b"") + long_enough_for_two_reads + frame(CLOSE, b"\x03\xe8bye")
-        self.assertEqual(hang_up_after(wire), (0, "binary: 20000 bytes\nclosed: 1000 bye\n"))
+        self.assertEqual(
+            heard(hang_up_at_once, wire), (0, "binary: 20000 bytes\nclosed: 1000 bye\n")
+        )
+
+    def test_all_that_a_peer_sent_is_heard_however_and_whenever_it_leaves(self):
+        steps = [
+            (b"", ""),
+            (frame(TEXT, b"one"), "text: one\n"),
+            (frame(TEXT, b"t", False), ""),
+            (frame(PING, b"?"), ""),
+            (frame(CONTINUATION, b"wo"), "text: two\n"),
+            (frame(BINARY, bytes(20_000)), "binary: 20000 bytes\n"),
+            # These are owed more replies than the example lets wait.
+            (frame(PING, bytes(125)) * 700, ""),
+            (frame(TEXT, b"three"), "text: three\n"),
+        ]
+        endings = [
+            (b"", "dropped without a closing frame\n"),
+            (frame(PING, b"cut off")[:-1], "dropped without a closing frame\n"),
+            (frame(CLOSE, b"\x03\xe9bye"), "closed: 1001 bye\n"),
+            (b"\xff", "refused: invalid\n"),
+        ]
+        for leave in hang_up_at_once, hang_up_with_a_reply_unread, stop_reading:
+            for count in range(1, len(steps) + 1):
+                for ending in endings:
+                    frames, lines = zip(*steps[:count], ending)
+                    with self.subTest(leave.__name__, count=count, ending=ending):
+                        self.assertEqual(heard(leave, b"".join(frames)), (0, "".join(lines)))
 
 
 unittest.main()

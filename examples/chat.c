@@ -30,20 +30,15 @@ static void print_message(void *context, wsassembler_Kind kind, wsassembler_Byte
   fflush(out);
 }
 
-static void check_socket_error(const char *what) {
-  if (errno == EAGAIN || errno == EWOULDBLOCK || errno == EINTR) return;
-  perror(what);
-  exit(1);
-}
+// Any other error from a socket is the end of that connection. A peer can cause one just by hanging
+// up, so it mustn't end the daemon.
+static bool can_retry(void) { return errno == EAGAIN || errno == EWOULDBLOCK || errno == EINTR; }
 
 // Pushes what the socket has. Returns false once the peer has stopped sending.
 static bool receive(int socket, wsassembler_Assembler *assembler) {
   uint8_t bytes[1 << 14];
   ssize_t size = recv(socket, bytes, sizeof bytes, MSG_DONTWAIT);
-  if (size < 0) {
-    check_socket_error("recv");
-    return true;
-  }
+  if (size < 0) return can_retry();
   wsassembler_Status status = wsassembler_Assembler_push(
       assembler, (wsassembler_Bytes){bytes, (size_t)size}, print_message, stdout);
   return size > 0 && status.kind == wsassembler_Status_open;
@@ -53,8 +48,13 @@ static bool receive(int socket, wsassembler_Assembler *assembler) {
 static void drain(int socket, wsassembler_Assembler *assembler) {
   wsassembler_Bytes output = wsassembler_Assembler_output(assembler);
   ssize_t sent = send(socket, output.data, output.size, MSG_DONTWAIT | MSG_NOSIGNAL);
-  if (sent < 0) check_socket_error("send");
-  else wsassembler_Assembler_consume_output(assembler, sent);
+  if (sent >= 0) {
+    wsassembler_Assembler_consume_output(assembler, sent);
+  } else if (!can_retry()) {
+    // The peer will get no more replies, but what it has already sent is still to be read.
+    shutdown(socket, SHUT_WR);
+    wsassembler_Assembler_consume_output(assembler, output.size);
+  }
 }
 
 static void serve(int socket, wsassembler_Assembler *assembler) {
@@ -65,7 +65,10 @@ static void serve(int socket, wsassembler_Assembler *assembler) {
     if (!is_reading && waiting == 0) return;
 
     struct pollfd wanted = {socket, (can_read ? POLLIN : 0) | (waiting > 0 ? POLLOUT : 0), 0};
-    if (poll(&wanted, 1, -1) < 0) check_socket_error("poll");
+    if (poll(&wanted, 1, -1) < 0 && !can_retry()) {
+      perror("poll");
+      exit(1);
+    }
     if (waiting > 0) drain(socket, assembler);
     if (can_read) is_reading = receive(socket, assembler);
   }

@@ -94,6 +94,10 @@ class Chat(unittest.TestCase):
         self.assertEqual(printed, "text: ab\nclosed: 1005\n")
         self.assertTrue(replies == b"".join(b"\x8a\x7d" + p for p in payloads) + b"\x88\x00")
 
+    def test_a_zero_byte_cuts_off_neither_a_text_nor_a_reason(self):
+        printed, _, _ = converse(frame(TEXT, b"a\0b") + frame(CLOSE, b"\x03\xe8c\0d"))
+        self.assertEqual(printed, "text: a\0b\nclosed: 1000 c\0d\n")
+
     def test_a_connection_that_drops_in_a_message(self):
         printed, replies, _ = converse(frame(PING, b"") + frame(TEXT, b"cut off")[:-1])
         self.assertEqual((printed, replies), ("dropped without a closing frame\n", b"\x8a\x00"))

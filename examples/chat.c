@@ -17,13 +17,17 @@ enum {
   LINGER_SECONDS = 2,
 };
 
+// The library's text has no zero byte after it, and may have some inside it.
+static void print_text(FILE *out, const char *prefix, wsassembler_Bytes text) {
+  fputs(prefix, out);
+  if (text.size > 0) fwrite(text.data, 1, text.size, out);
+  fputc('\n', out);
+}
+
 static void print_message(void *context, wsassembler_Kind kind, wsassembler_Bytes payload) {
   FILE *out = context;
   if (kind == wsassembler_Kind_text) {
-    // The payload has no zero byte after it, and may have some inside it.
-    fputs("text: ", out);
-    if (payload.size > 0) fwrite(payload.data, 1, payload.size, out);
-    fputc('\n', out);
+    print_text(out, "text: ", payload);
   } else {
     fprintf(out, "binary: %zu bytes\n", payload.size);
   }
@@ -90,8 +94,7 @@ static void print_ending(const wsassembler_Assembler *assembler) {
   if (status.kind == wsassembler_Status_closed) {
     wsassembler_Bytes reason = wsassembler_Assembler_close_reason(assembler);
     printf("closed: %d", status.closed);
-    if (reason.size > 0) printf(" %.*s", (int)reason.size, (const char *)reason.data);
-    putchar('\n');
+    print_text(stdout, reason.size > 0 ? " " : "", reason);
   } else if (status.kind == wsassembler_Status_refused) {
     printf("refused: %s\n", status.refused == wsassembler_Violation_too_big ? "too big" : "invalid");
   } else {

@@ -42,6 +42,11 @@ pub data Ending { replies: List<u8>, status: Status, close_reason: List<u8> }
 
 // Runs a whole connection, with pushes and drains of any sizes in any order.
 pub fn serve(limit: Size, calls: [Call]) -> Ending {
+  // No limit, push or drain is turned away. `must not panic` would let an export `require` more of
+  // its caller, and the claims below say nothing about a call that doesn't return.
+  claim never panics
+  claim terminates
+
   // All that comes of it is what the plain reader makes of the whole stream.
   spec expected = rfc.Reader { limit }.read(stream(calls))
   claim on_message.calls.size == expected.messages.size

@@ -72,6 +72,14 @@ pub proof fn closing_frame_is_the_end(limit: Size, sent: Conversation, close: Pa
       and outcome.replies == sent.pongs() + reply(0x88, close.bytes[..min(2, close.bytes.size)])
   }
 
+  // The daemon is told just the code and the reason that were sent, and any other payload is
+  // refused.
+  claim match farewell(close.bytes) {
+    some((code, reason)) =>
+      outcome.reader.status == :closed(code) and outcome.reader.close_reason == reason
+    none => outcome.reader.status is :refused(_) and outcome.reader.close_reason.size == 0
+  }
+
   conversation_is_read(limit, sent)
   rfc.cuts_do_not_matter(Reader { limit }, sent.wire(), frame(true, 8, close))
   control_frame_is_read(Reader { limit }.read(sent.wire()).reader, 8, close)
@@ -80,6 +88,18 @@ pub proof fn closing_frame_is_the_end(limit: Size, sent: Conversation, close: Pa
     Reader { limit }.read(sent.wire() + frame(true, 8, close)).reader,
     rest,
   )
+}
+
+// The code and the reason in a closing frame, if a client may send it (sections 5.5.1 and 7.4).
+spec fn farewell(payload: [u8]) -> (u16, [u8])? {
+  if payload.size == 0 { return (1005, []) }
+  code = try payload.be16(0)
+  is_assigned = 1000 <= code <= 1014 and code is not 1004 | 1005 | 1006
+  if (is_assigned or code / 1000 is 3 | 4) and is_utf8(payload[2..]) {
+    (code, payload[2..])
+  } else {
+    none
+  }
 }
 
 // A header as far as its length (section 5.2).

@@ -46,6 +46,22 @@ test "a code that may not be sent is refused" {
   expect assembler.status() == :refused(:bad_close_code) and assembler.close_reason().is_empty()
 }
 
+test "of all codes, just those that a client may send close the connection" {
+  var accepted = List<Int>()
+  for code in 0..65536 {
+    var assembler = Assembler(0)
+    _ = feed(edit assembler, frame(close, farewell(u16(code))))
+    if assembler.status() == :closed(u16(code)) {
+      accepted.push(code)
+    } else {
+      expect assembler.status() == :refused(:bad_close_code)
+    }
+  }
+
+  assigned: List<Int> = [1000, 1001, 1002, 1003, 1007, 1008, 1009, 1010, 1011, 1012, 1013, 1014]
+  expect accepted == assigned + List.filled_by(2000, at => 3000 + at)
+}
+
 test "a refusal is answered with the code for its kind, after the replies that were waiting" {
   (wire, status, code) = each(
     (frame(close, [3]), Status.refused(:bad_close_code), u16(1002)),

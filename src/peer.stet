@@ -61,6 +61,21 @@ pub proof fn oversized_message_is_refused(
   )
 }
 
+// Any header that a client may not write is refused with 1002, by the time that its length has
+// come. That covers a missing mask, a reserved bit or opcode, a frame out of turn and a padded
+// length.
+pub proof fn any_other_header_is_refused(limit: Size, sent: Conversation, bytes: [u8]) {
+  require sent.is_valid(limit), has_length(bytes), not sent.unfinished.may_go_on_with(bytes)
+
+  spec outcome = Reader { limit }.read(sent.wire() + bytes)
+  claim outcome.reader.status is :refused(_) and outcome.messages == sent.messages()
+  claim outcome.replies == sent.pongs() + [0x88, 2, 0x03, 0xea]
+
+  conversation_is_read(limit, sent)
+  rfc.cuts_do_not_matter(Reader { limit }, sent.wire(), bytes)
+  other_header_is_refused(Reader { limit }.read(sent.wire()).reader, limit, sent.unfinished, bytes)
+}
+
 // No message is delivered after a closing frame, whatever is in it and whatever follows it.
 pub proof fn closing_frame_is_the_end(limit: Size, sent: Conversation, close: Payload, rest: [u8]) {
   require sent.is_valid(limit), close.bytes.size <= 125
@@ -114,6 +129,15 @@ spec fn declaration(is_final: Bool, opcode: u8, size: Int) -> [u8] {
   }
 }
 
+spec fn has_length(bytes: [u8]) -> Bool {
+  bytes.size >= 2
+    and bytes.size >= match bytes[1] {
+      254 => 4
+      255 => 10
+      else => 2
+    }
+}
+
 spec fn frame(is_final: Bool, opcode: u8, payload: Payload) -> [u8] {
   opaque
   declaration(is_final, opcode, payload.bytes.size)
@@ -129,6 +153,18 @@ spec fn Opening.earlier(self) -> Opening {
 
 spec fn Opening.next_opcode(self) -> u8 {
   if @parts.any(item => item is :fragment(_)) { 0 } else if @kind is :text { 1 } else { 2 }
+}
+
+// True if the bytes begin with the declaration of a frame that may come next.
+spec fn Opening.may_go_on_with(self, bytes: [u8]) -> Bool {
+  not every is_final: Bool, opcode: u8, size: Int {
+    not (@allows(is_final, opcode, size) and bytes.starts_with(declaration(is_final, opcode, size)))
+  }
+}
+
+spec fn Opening.allows(self, is_final: Bool, opcode: u8, size: Int) -> Bool {
+  if opcode is 8..=10 { return is_final and 0 <= size <= 125 }
+  0 <= size < 1 << 63 and if @next_opcode() == 0 { opcode == 0 } else { opcode is 1 | 2 }
 }
 
 spec fn Opening.wire(self) -> [u8] {

@@ -66,6 +66,31 @@ proof fn long_declaration_is_refused(
   rfc.one_part_is_one_step(reader, declaration(is_final, opcode, size) + rest)
 }
 
+proof fn other_header_is_refused(reader: Reader, limit: Int, opening: Opening, bytes: [u8]) {
+  require holds(reader, limit, opening), has_length(bytes), not opening.may_go_on_with(bytes)
+
+  spec outcome = reader.read(bytes)
+  claim outcome.reader.status is :refused(_) and outcome.messages.size == 0
+  claim outcome.replies == [0x88, 2, 0x03, 0xea]
+
+  // If the reader let these fields by, then writing them out again would give the same bytes.
+  (is_final, opcode) = (bytes[0] >= 128, bytes[0] % 16)
+  size = match bytes[1] {
+    254 => big_endian(bytes[2..4])
+    255 => big_endian(bytes[2..10])
+    else => Int(bytes[1]) - 128
+  }
+
+  prove not (opening.allows(is_final, opcode, size)
+    and bytes.starts_with(declaration(is_final, opcode, size)))
+  unfold declaration(is_final, opcode, size)
+  if bytes[1] == 254 { prove big_endian_bytes(size, 2) == bytes[2..4] }
+  if bytes[1] == 255 { prove big_endian_bytes(size, 8) == bytes[2..10] }
+  prove reader.partial_header + bytes == bytes
+  prove reader.next_header(bytes) fails violation and violation is not :too_big | :invalid_utf8
+  rfc.one_part_is_one_step(reader, bytes)
+}
+
 proof fn masking_twice_undoes_it(bytes: [u8], key: [u8; 4]) {
   claim rfc.masked(rfc.masked(bytes, key), key) == bytes
 }

@@ -84,9 +84,7 @@ proof fn other_header_is_refused(reader: Reader, limit: Int, opening: Opening, b
   prove not (opening.allows(is_final, opcode, size)
     and bytes.starts_with(declaration(is_final, opcode, size)))
   unfold declaration(is_final, opcode, size)
-  if bytes[1] == 254 { prove big_endian_bytes(size, 2) == bytes[2..4] }
   if bytes[1] == 255 { prove big_endian_bytes(size, 8) == bytes[2..10] }
-  prove reader.partial_header + bytes == bytes
   prove reader.next_header(bytes) fails violation and violation is not :too_big | :invalid_utf8
   rfc.one_part_is_one_step(reader, bytes)
 }

@@ -4,12 +4,7 @@ part of rfc
 pub proof fn cuts_do_not_matter(reader: Reader, bytes: [u8], more: [u8]) {
   claim reader.read(bytes + more) == reader.read(bytes).then(reader.read(bytes).reader.read(more))
 
-  if more.size > 0 {
-    prove (bytes + more)[..bytes.size + more.size - 1] == bytes + more[..more.size - 1]
-    cuts_do_not_matter(reader, bytes, more[..more.size - 1])
-  } else {
-    prove bytes + more == bytes
-  }
+  if more.size > 0 { cuts_do_not_matter(reader, bytes, more[..more.size - 1]) }
 }
 
 pub proof fn cut_anywhere(reader: Reader, bytes: [u8], at: Int) {

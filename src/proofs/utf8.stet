@@ -56,7 +56,6 @@ proof fn prefix_is_text_so_far(bytes: [u8], rest: [u8]) {
 
   if size >= 3 { no_character_is_longer(whole, size - 3) }
   utf8_part(whole, 0, size - count)
-  prove count == 0 or is_start(bytes[size - count..])
 }
 
 proof fn no_character_is_longer(text: [u8], at: Int) {
@@ -99,7 +98,11 @@ pub proof fn no_other_ending_helps(bytes: [u8], rest: [u8]) {
   // The bytes stop at most three bytes into a character, which a filler can then finish.
   prefix_is_text_so_far(bytes, rest)
   if ends_in_start(bytes, 1) { start_can_be_finished(bytes, bytes.size - 1) }
+
+  // The same goes for two bytes into one,
   if ends_in_start(bytes, 2) { start_can_be_finished(bytes, bytes.size - 2) }
+
+  // and for three.
   if ends_in_start(bytes, 3) { start_can_be_finished(bytes, bytes.size - 3) }
 }
 

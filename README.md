@@ -40,11 +40,15 @@ Keep one `wsassembler_Assembler` for each connection. dist/c/wsassembler.h has t
   socket. A refusal's code is 1009 for an oversized message, 1007 for invalid UTF-8, and else 1002.
 - A payload is only lent until the callback returns, and the callback mustn't use or free the same
   assembler. Nor may two threads use one at once.
+- A message that's arriving may hold twice its size in memory, so allow for twice the limit.
 - The queue has no limit. Stop reading from a peer while its output is long, as the example does.
 - Don't let your own frames and the replies cut into each other: begin a frame only when the output
   is empty, and finish it before you drain again. Send nothing after the closing frame.
 - A limit or a count that's out of range aborts the process, as does running out of memory. So don't
-  pass `send`'s -1 as a count. `wsassembler_TRY`, in wsassembler_rt.h, catches these.
+  pass `send`'s -1 as a count.
+- `wsassembler_TRY`, in wsassembler_rt.h, catches those, but the assembler is then lost. Don't use it
+  or drop it, which could corrupt memory. To have its memory freed, give each assembler a heap of its
+  own, and use that in every call that makes, changes or drops it, as test/api.c does.
 
 ## What's proved
 

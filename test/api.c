@@ -53,6 +53,15 @@ static void a_delivered_message_is_freed(wsassembler_Assembler *assembler) {
   EXPECT(delivered == 1 && bytes_in_use < IDLE_MEMORY);
 }
 
+static void a_message_holds_at_most_twice_its_size(wsassembler_Assembler *assembler) {
+  size_t size = put_frame(wire, FINAL | BINARY, zeros, BIG);
+  for (size_t at = 1; at <= size; at++) {
+    push(assembler, wire + at - 1, 1);
+    EXPECT(bytes_in_use <= 2 * at + 100);
+  }
+  EXPECT(delivered == 1);
+}
+
 static void an_unfinished_message_is_freed_at_a_close(wsassembler_Assembler *assembler) {
   push(assembler, wire, put_frame(wire, BINARY, zeros, BIG));
   EXPECT(push(assembler, wire, put_frame(wire, FINAL | CLOSE, "", 0)) == wsassembler_Status_closed);
@@ -84,6 +93,21 @@ static void consuming_what_is_not_there_stops_the_call(wsassembler_Assembler *as
   }
 }
 
+static void running_out_of_memory_loses_only_that_assembler(wsassembler_Assembler *assembler) {
+  size_t size = put_frame(wire, FINAL | BINARY, zeros, BIG);
+  push(assembler, wire, 1000);
+
+  // The stop frees all that's in the heap, so `lost` mustn't be dropped.
+  wsassembler_Heap heap = {.limit = BIG / 2};
+  wsassembler_Assembler lost;
+  EXPECT(wsassembler_TRY(&heap, wsassembler_Assembler_new(BIG, &lost)) == wsassembler_RETURNED);
+  EXPECT(wsassembler_TRY(&heap, push(&lost, wire, 1000)) == wsassembler_RETURNED);
+  EXPECT(wsassembler_TRY(&heap, push(&lost, wire + 1000, size - 1000)) != wsassembler_RETURNED);
+
+  push(assembler, wire + 1000, size - 1000);
+  EXPECT(delivered == 1);
+}
+
 static void push_to_another(void *other, wsassembler_Kind kind, wsassembler_Bytes payload) {
   EXPECT(kind == wsassembler_Kind_binary);
   push(other, payload.data, payload.size);
@@ -112,9 +136,11 @@ int main(void) {
   wsassembler_use_allocator(&counting);
   run(a_declared_length_takes_no_memory);
   run(a_delivered_message_is_freed);
+  run(a_message_holds_at_most_twice_its_size);
   run(an_unfinished_message_is_freed_at_a_close);
   run(a_queue_that_never_quite_drains_stays_small);
   run(no_bytes_may_be_a_null_pointer);
   run(consuming_what_is_not_there_stops_the_call);
+  run(running_out_of_memory_loses_only_that_assembler);
   run(a_callback_may_use_another_assembler);
 }

@@ -76,6 +76,33 @@ pub proof fn any_other_header_is_refused(limit: Size, sent: Conversation, bytes:
   other_header_is_refused(Reader { limit }.read(sent.wire()).reader, limit, sent.unfinished, bytes)
 }
 
+// Text is refused with 1007 once nothing could make it valid, without waiting for the rest of its
+// fragment. `start` is as much as has come of the fragment's `size` bytes.
+pub proof fn invalid_text_is_refused(
+  limit: Size,
+  sent: Conversation,
+  is_final: Bool,
+  size: Int,
+  start: Payload,
+) {
+  spec text = sent.unfinished.joined() + start.bytes
+
+  require sent.is_valid(limit), sent.unfinished.kind is :text
+  require start.bytes.size <= size, sent.unfinished.joined().size + size <= limit
+  require not utf8.can_become_text(text)
+    or is_final and start.bytes.size == size and not is_utf8(text)
+
+  spec bytes = frame_start(is_final, sent.unfinished.next_opcode(), size, start)
+  spec outcome = Reader { limit }.read(sent.wire() + bytes)
+  claim outcome.reader.status is :refused(:invalid_utf8) and outcome.messages == sent.messages()
+  claim outcome.replies == sent.pongs() + [0x88, 2, 0x03, 0xef]
+
+  conversation_is_read(limit, sent)
+  rfc.cuts_do_not_matter(Reader { limit }, sent.wire(), bytes)
+  reader = Reader { limit }.read(sent.wire()).reader
+  invalid_fragment_is_refused(reader, is_final, sent.unfinished.next_opcode(), size, start)
+}
+
 // No message is delivered after a closing frame, whatever is in it and whatever follows it.
 pub proof fn closing_frame_is_the_end(limit: Size, sent: Conversation, close: Payload, rest: [u8]) {
   require sent.is_valid(limit), close.bytes.size <= 125
@@ -93,6 +120,12 @@ pub proof fn closing_frame_is_the_end(limit: Size, sent: Conversation, close: Pa
     some((code, reason)) =>
       outcome.reader.status == :closed(code) and outcome.reader.close_reason == reason
     none => outcome.reader.status is :refused(_) and outcome.reader.close_reason.size == 0
+  }
+
+  // The peer is told 1007 if only its reason was at fault, and otherwise 1002.
+  spec has_good_code = close.bytes.size >= 2 and farewell(close.bytes[..2]) is not none
+  claim if farewell(close.bytes) is none {
+    outcome.replies == sent.pongs() + [0x88, 2, 0x03, if has_good_code { 0xef } else { 0xea }]
   }
 
   conversation_is_read(limit, sent)
@@ -139,10 +172,13 @@ spec fn has_length(bytes: [u8]) -> Bool {
 }
 
 spec fn frame(is_final: Bool, opcode: u8, payload: Payload) -> [u8] {
+  frame_start(is_final, opcode, payload.bytes.size, payload)
+}
+
+// A frame that declares `size` bytes, as far as the end of `start`.
+spec fn frame_start(is_final: Bool, opcode: u8, size: Int, start: Payload) -> [u8] {
   opaque
-  declaration(is_final, opcode, payload.bytes.size)
-    + payload.key
-    + rfc.masked(payload.bytes, payload.key)
+  declaration(is_final, opcode, size) + start.key + rfc.masked(start.bytes, start.key)
 }
 
 spec fn reply(first: u8, bytes: [u8]) -> [u8] { [first, u8.wrap(bytes.size)] + bytes }

@@ -93,21 +93,27 @@ proof fn masking_twice_undoes_it(bytes: [u8], key: [u8; 4]) {
   claim rfc.masked(rfc.masked(bytes, key), key) == bytes
 }
 
-// A frame is read in two steps, of which the second is left out if it has no payload.
-proof fn frame_is_two_steps(reader: Reader, is_final: Bool, opcode: u8, payload: Payload) {
-  spec start = declaration(is_final, opcode, payload.bytes.size) + payload.key
+// A frame is read in two steps, of which the second is left out if no payload has come.
+proof fn frame_is_two_steps(
+  reader: Reader,
+  is_final: Bool,
+  opcode: u8,
+  size: Int,
+  payload: Payload,
+) {
+  spec start = declaration(is_final, opcode, size) + payload.key
   spec begun = reader.step(start)
 
-  require is_between_frames(reader)
-  require expects(reader, opcode) and reader.message.size + payload.bytes.size <= reader.limit
-    or opcode is 8..=10 and is_final and payload.bytes.size <= 125
+  require is_between_frames(reader), payload.bytes.size <= size
+  require expects(reader, opcode) and reader.message.size + size <= reader.limit
+    or opcode is 8..=10 and is_final and size <= 125
 
   claim reader.next_header(start) == rfc.Header {
-    frame: rfc.Frame { opcode, is_final, remaining: payload.bytes.size, key: payload.key },
+    frame: rfc.Frame { opcode, is_final, remaining: size, key: payload.key },
     size: start.size,
   }
 
-  claim reader.read(frame(is_final, opcode, payload))
+  claim reader.read(frame_start(is_final, opcode, size, payload))
     == if payload.bytes.size == 0 {
       begun
     } else {
@@ -115,8 +121,8 @@ proof fn frame_is_two_steps(reader: Reader, is_final: Bool, opcode: u8, payload:
     }
 
   masked = rfc.masked(payload.bytes, payload.key)
-  unfold frame(is_final, opcode, payload)
-  declaration_is_read(reader, is_final, opcode, payload.bytes.size, payload.key)
+  unfold frame_start(is_final, opcode, size, payload)
+  declaration_is_read(reader, is_final, opcode, size, payload.key)
   rfc.one_part_is_one_step(reader, start)
   rfc.cuts_do_not_matter(reader, start, masked)
   if masked.size == 0 {
@@ -140,7 +146,7 @@ proof fn control_frame_is_read(reader: Reader, opcode: u8, payload: Payload) {
       }
     }
 
-  frame_is_two_steps(reader, true, opcode, payload)
+  frame_is_two_steps(reader, true, opcode, payload.bytes.size, payload)
   masking_twice_undoes_it(payload.bytes, payload.key)
 }
 
@@ -172,9 +178,32 @@ proof fn fragment_is_read(
       Outcome { reader: Reader { ..reader, kind, message: joined } }
     }
 
-  frame_is_two_steps(reader, is_final, opcode, payload)
+  frame_is_two_steps(reader, is_final, opcode, payload.bytes.size, payload)
   masking_twice_undoes_it(payload.bytes, payload.key)
   prove if payload.bytes.size == 0 { joined == reader.message }
+}
+
+proof fn invalid_fragment_is_refused(
+  reader: Reader,
+  is_final: Bool,
+  opcode: u8,
+  size: Int,
+  start: Payload,
+) {
+  spec text = reader.message + start.bytes
+
+  require is_between_frames(reader), utf8.can_become_text(reader.message)
+  require if reader.kind is some(begun) { begun is :text and opcode == 0 } else { opcode == 1 }
+  require start.bytes.size <= size, reader.message.size + size <= reader.limit
+  require not utf8.can_become_text(text)
+    or is_final and start.bytes.size == size and not is_utf8(text)
+
+  claim reader.read(frame_start(is_final, opcode, size, start))
+    == rfc.refusal(reader.limit, :invalid_utf8)
+
+  frame_is_two_steps(reader, is_final, opcode, size, start)
+  masking_twice_undoes_it(start.bytes, start.key)
+  prove if start.bytes.size == 0 { text == reader.message }
 }
 
 proof fn opening_is_read(reader: Reader, limit: Int, opening: Opening) {

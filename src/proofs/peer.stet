@@ -220,7 +220,6 @@ proof fn opening_is_read(reader: Reader, limit: Int, opening: Opening) {
   (earlier, last) = (opening.earlier(), opening.parts[opening.parts.size - 1])
   prove opening.parts == earlier.parts + [last]
   added = if last is :fragment(payload) { payload.bytes } else { [] }
-  prove opening.joined() == earlier.joined() + added
   utf8.impossible_text_stays_so(earlier.joined(), added)
   opening_is_read(reader, limit, earlier)
   before = reader.read(earlier.wire()).reader

@@ -61,9 +61,11 @@ is drained at a time.
 - Each of those pings is answered with its own bytes. Replies leave whole and in order.
 - A message that's too long is refused with 1009 at the last byte of the length that shows it.
 - No message that's delivered is over the limit, and no text that's delivered is invalid UTF-8.
-  Text is refused at the first byte after which nothing could make it valid.
+  Text is refused with 1007 at the first byte after which nothing could make it valid.
+- Any header that a client may not write is refused with 1002, by the time that its length has come.
 - Once a closing frame has been read, or the peer refused, no message is delivered, and later pushes
-  change nothing. A valid closing frame is answered with its own code.
+  change nothing. A valid closing frame is answered with its own code, and the daemon gets that code
+  and its reason. Any other is refused, with 1007 if only its reason is at fault, and else 1002.
 - No bytes from a peer make the library panic, or read or write out of bounds, unless memory runs
   out. Every push ends, if the callback does.
 
@@ -73,12 +75,14 @@ built (src/rfc.stet).
 | File | What it proves |
 |-|-|
 | proved.stet | On any bytes at all, a connection gives the callback just the plain reader's messages, and has its replies, status and close reason. This rests on the claims in wsassembler.stet. |
-| src/peer.stet | The plain reader gives back what a client meant, refuses an oversized message at its length, and stops at a closing frame. |
+| src/peer.stet | The plain reader gives back what a client meant, refuses an oversized message, invalid text or a bad header with the right code, and stops at a closing frame. |
 
 ### Where the proofs stop
 
-- For a stream that breaks the protocol in some other way, and for which close codes are valid, the
-  library is only proved to agree with the plain reader. That this follows RFC 6455 is tested.
+- What a client may send is src/peer.stet's reading of RFC 6455, and it masks with the plain reader's
+  function. That this is the RFC's masking is only tested, as on the RFC's own sample.
+- For a refusal with 1002, which violation the status names is only proved to agree with the plain
+  reader. That it's the fitting one is tested.
 - The claims about the callback itself, and that a push ends, are proved with a stand-in written in
   Stet. So a release still prints that `push` has a loop that isn't proved to terminate.
 - They're about the Stet source. The compiler, the generated C and the example aren't proved, and

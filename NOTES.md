@@ -5,8 +5,11 @@
   it has none. A peer that pings and never reads makes it grow, unless the daemon stops reading from
   that peer until the queue has drained.
 - **Should the library write the daemon's own frames?** SPEC.md only speaks of replies, so it
-  doesn't. A daemon that sends a closing frame of its own has to stop draining the queue, or the
-  peer's answer would be answered with a second one.
+  doesn't. A daemon that sends a closing frame of its own has to consume later output without
+  sending it, or the peer's answer would be answered with a second one.
+- **Should half a length be enough to refuse a message?** SPEC.md says "as soon as its declared
+  lengths show it". A length counts as declared once all of it has come, though its first byte may
+  already show that it's too long. That's at most 7 bytes later, and before any of the payload.
 
 ## Rules that must always hold
 1. Every message arrives once, whole, in order and as it was sent, however the bytes were cut up.

@@ -39,9 +39,11 @@ Keep one `wsassembler_Assembler` for each connection. dist/c/wsassembler.h has t
 - Once the status isn't `open`, the output ends with a closing frame, so drain it and close the
   socket. A refusal's code is 1009 for an oversized message, 1007 for invalid UTF-8, and else 1002.
 - A payload is only lent until the callback returns, and the callback mustn't use or free the same
-  assembler. Nor may two threads use one at once.
+  assembler, even to look at its output. So queue what you send to that peer until the push returns.
+  Nor may two threads use one at once.
 - A message that's arriving may hold twice its size in memory, so allow for twice the limit.
 - The queue has no limit. Stop reading from a peer while its output is long, as the example does.
+- Neither the library nor the example has a time limit, so it's up to you to drop a peer that stalls.
 - Don't let your own frames and the replies cut into each other: begin a frame only when the output
   is empty, and finish it before you drain again. Send nothing after the closing frame.
 - A limit or a count that's out of range aborts the process, as does running out of memory. So don't

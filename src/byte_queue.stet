@@ -1,0 +1,31 @@
+// Bytes that are added at one end and taken from the other, and can be lent in one piece.
+
+import ./buffer
+
+pub type ByteQueue { bytes: List<u8> = [], taken: Size = 0 }
+  claim @taken <= @bytes.size
+
+pub fn ByteQueue.new() -> ByteQueue { ByteQueue {} }
+
+pub fn ByteQueue.pending(self) -> [u8] { @bytes[@taken..] }
+
+pub fn ByteQueue.is_empty(self) -> Bool { @taken == @bytes.size }
+
+pub fn ByteQueue.add(edit self, bytes: [u8]) {
+  claim @pending() == old @pending() + bytes
+
+  @bytes.extend(bytes)
+}
+
+pub fn ByteQueue.consume(edit self, count: Size) {
+  require count <= @pending().size
+  claim @pending() == (old @pending())[count..]
+
+  // What's left is only moved once more than that has been taken, so even a drain of one byte at a
+  // time takes linear time.
+  @taken += count
+  left = @bytes.size - @taken
+  if @taken <= left { return }
+  if left == 0 { buffer.empty(edit @bytes) } else { @bytes = copy @bytes[@taken..] }
+  @taken = 0
+}

@@ -12,9 +12,14 @@ import ./src/message { Draft }
 import ./src/outbox { Outbox }
 import ./src/rfc
 import ./src/violation
+import ./src/wire
 
+pub type FragmentSize = wire.FragmentSize
 pub type Kind = message.Kind
 pub type Violation = violation.Violation
+
+export const default_fragment_size = 16_384
+export const default_send_limit = 4 << 20
 
 // Once a connection isn't open, its status never changes, and further input is ignored. The output
 // then ends with a closing frame, so drain it and close the socket.
@@ -24,15 +29,30 @@ pub type Status =
   | closed(u16)
   | refused(Violation)
 
+// What became of something that the daemon asked to send. It's accepted whole, or else nothing
+// changes, and this is the first of the reasons that applies.
+pub type Verdict =
+  | accepted
+  // The status isn't open.
+  | ended
+  // A text isn't UTF-8.
+  | invalid
+  // The message's frames, with their headers, exceed the send limit.
+  | too_big
+  // Those frames and all the waiting bytes together exceed it.
+  | full
+
 // The frame whose payload is arriving. `mask` lines up with the next byte.
 type Incoming { opcode: Opcode, is_final: Bool, remaining: Size, mask: u32 }
 
-// The receiving side of one connection.
+// One connection.
 //
 // `stet build` runs no proofs, so its C header lists every claim as "not proved". The header from
 // `stet release` has the prover's verdicts.
 pub type Assembler {
   max_message_size: Size,
+  fragment_size: FragmentSize,
+  send_limit: Size,
   state: Status = :open,
   partial_header: List<u8> = [],
   incoming: Incoming? = none,
@@ -99,7 +119,17 @@ export fn Assembler.new(max_message_size: Size) -> Assembler {
   claim result.reader() == rfc.Reader { limit: max_message_size } and result.is_settled()
   claim result.output().is_empty()
 
-  Assembler { max_message_size }
+  Assembler.with_settings(max_message_size, default_fragment_size, default_send_limit)
+}
+
+// The same, for a daemon that chooses how its own messages are cut, and how many bytes may wait
+// once one is accepted. To choose only one of those, pass the other's default.
+export fn Assembler.with_settings(
+  max_message_size: Size,
+  fragment_size: FragmentSize,
+  send_limit: Size,
+) -> Assembler {
+  Assembler { max_message_size, fragment_size, send_limit }
 }
 
 export fn Assembler.status(self) -> Status {
@@ -185,14 +215,29 @@ export fn Assembler.push(edit self, bytes: [u8], on_message: fn(Kind, [u8])) -> 
   @state
 }
 
-// Returns the replies that are waiting to be written to the socket. They're only lent until the
-// assembler is next changed. They grow by no more than about the bytes that are pushed, so to limit
-// them, stop reading from a peer while they're long.
-export fn Assembler.output(self) -> [u8] { @outbox.pending() }
+// Queues a copy of a message.
+export fn Assembler.send(edit self, kind: Kind, payload: [u8]) -> Verdict {
+  if @state is not :open { return :ended }
+  if kind is :text and payload.utf8() is none { return :invalid }
+  size = wire.message_size(payload, @fragment_size)
+  if size > @send_limit { return :too_big }
+  if size + @waiting_size() > @send_limit { return :full }
+  @outbox.add_message(kind, payload, @fragment_size)
+  :accepted
+}
 
-// Drops the first `count` bytes of the output, once the socket has taken them.
+// Returns how many bytes wait in all. Replies have no limit, but grow by no more than about the
+// bytes that are pushed, so stop reading from a peer while too many wait.
+export fn Assembler.waiting_size(self) -> Size { @outbox.waiting_size() }
+
+// Returns the next stretch of the bytes that wait for the socket, which is only empty if none do.
+// It's only lent until the assembler is next changed.
+export fn Assembler.output(self) -> [u8] { @outbox.stretch() }
+
+// Drops the first `count` bytes of that stretch, once the socket has taken them. Call it before
+// anything else changes the assembler, since a ping or a pong may be put ahead of them.
 export fn Assembler.consume_output(edit self, count: Size) {
-  require count <= @output().size, "more output was consumed than was waiting"
+  require count <= @output().size, "more output was consumed than was lent"
   claim @output() == (old @output())[count..]
   claim @reader() == old @reader() and @is_settled() == old @is_settled()
 
@@ -386,7 +431,7 @@ fn Assembler.finish_frame(edit self, incoming: Incoming, on_message: fn(Kind, [u
   @incoming = none
   match incoming.opcode {
     :continuation | :text | :binary => if incoming.is_final { @finish_message(on_message) }
-    :ping => @outbox.add(:pong, @control)
+    :ping => @outbox.add_urgent(:pong, @control)
     :pong => {}
     :close => @answer_close()
   }
@@ -419,5 +464,5 @@ fn Assembler.end(edit self, status: Status, code: u16) {
   @state = status
   @incoming = none
   @message.clear()
-  @outbox.add(:close, closing.reply_payload(code))
+  @outbox.add_last(closing.reply_payload(code))
 }

@@ -1,24 +1,62 @@
-// The queue of replies that wait for the socket.
+// The frames that wait for the socket, and the order in which they leave.
 
 import ./byte_queue { ByteQueue }
 import ./frame { Opcode }
+import ./message { Kind }
+import ./wire { FragmentSize }
 
-pub type Outbox { replies: ByteQueue = ByteQueue() }
+// The rest of an ordinary frame that's partly drained leaves first, then the urgent frames, and
+// then the other ordinary ones.
+pub type Outbox {
+  // Pings and pongs.
+  urgent: ByteQueue = ByteQueue(),
+  // The frames of messages, and then the closing frame.
+  ordinary: ByteQueue = ByteQueue(),
+  // How many bytes are left of an ordinary frame that's partly drained.
+  unfinished: Size = 0,
+}
 
 pub fn Outbox.new() -> Outbox { Outbox {} }
 
-pub fn Outbox.pending(self) -> [u8] { @replies.pending() }
+pub fn Outbox.waiting_size(self) -> Size { @urgent.pending().size + @ordinary.pending().size }
 
-// Adds a control frame. A server's frames have no mask.
-pub fn Outbox.add(edit self, opcode: Opcode, payload: [u8]) {
-  require payload.size <= frame.max_control_size
+// As many of the next bytes to leave as lie together.
+pub fn Outbox.stretch(self) -> [u8] {
+  if @is_urgent_next() { return @urgent.pending() }
+  if @urgent.is_empty() { @ordinary.pending() } else { @ordinary.pending()[..@unfinished] }
+}
 
-  @replies.add([frame.final_bit | opcode.bits, u8(payload.size)])
-  @replies.add(payload)
+pub fn Outbox.add_message(edit self, kind: Kind, payload: [u8], fragment_size: FragmentSize) {
+  wire.put_message(edit @ordinary, kind, payload, fragment_size)
+}
+
+pub fn Outbox.add_urgent(edit self, opcode: Opcode, payload: [u8]) {
+  wire.put_final(edit @urgent, opcode, payload)
+}
+
+// Adds the closing frame of a connection that has ended. If only urgent frames wait, it joins them,
+// so that a daemon that sends nothing itself is lent all its replies at once.
+pub fn Outbox.add_last(edit self, payload: [u8]) {
+  edit queue = if @ordinary.is_empty() { @urgent } else { @ordinary }
+  wire.put_final(edit queue, :close, payload)
 }
 
 pub fn Outbox.consume(edit self, count: Size) {
-  require count <= @pending().size
+  require count <= @stretch().size
 
-  @replies.consume(count)
+  if @is_urgent_next() {
+    @urgent.consume(count)
+    return
+  }
+
+  // Only the headers that were just drained are read, so the backlog behind them costs nothing.
+  var frame_end = @unfinished
+  while frame_end < count {
+    frame_end += wire.first_frame_size(@ordinary.pending()[frame_end..])
+  }
+
+  @unfinished = frame_end - count
+  @ordinary.consume(count)
 }
+
+fn Outbox.is_urgent_next(self) -> Bool { @unfinished == 0 and not @urgent.is_empty() }

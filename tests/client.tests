@@ -1,5 +1,6 @@
 // Plays the peer and the daemon, for the other tests.
 
+import codec
 import wsassembler { Assembler, Kind }
 
 // A frame's first byte. Of these, `middle` and the two that end in `_start` are not final.
@@ -54,3 +55,22 @@ pub fn feed(edit assembler: Assembler, bytes: [u8], piece_size: Size = 1 << 30) 
 
 // A control frame as the server sends it.
 pub fn reply(first: u8, payload: [u8]) -> List<u8> { concat([[first, u8(payload.size)], payload]) }
+
+pub fn farewell(code: u16, reason: [u8] = "") -> List<u8> { concat([code.be_bytes(), reason]) }
+
+// Takes up to `most` bytes of the output, a stretch at a time.
+pub fn drain(edit assembler: Assembler, most: Size = 1 << 30) -> List<u8> {
+  var sent = List<u8>()
+  while sent.size < most and assembler.waiting_size() > 0 {
+    count = min(assembler.output().size, most - sent.size)
+    expect count > 0
+    sent.extend(assembler.output()[..count])
+    assembler.consume_output(count)
+  }
+
+  sent
+}
+
+pub fn hex(digits: Str) -> List<u8> {
+  codec.from_hex(digits.replace(" ", "")) else panic("not hex")
+}

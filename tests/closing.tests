@@ -1,9 +1,7 @@
 import wsassembler { Assembler, Status }
 import ./client {
-  close, declaration, feed, frame, last, message, ping, pong, reply, text, text_start,
+  close, declaration, farewell, feed, frame, last, message, ping, pong, reply, text, text_start,
 }
-
-fn farewell(code: u16, reason: [u8] = "") -> List<u8> { concat([code.be_bytes(), reason]) }
 
 test "a closing frame is answered with its own code" {
   code: u16 = each(1000, 1003, 1007, 1014, 3000, 4999)

@@ -35,7 +35,7 @@ pub type Verdict =
   | accepted
   // The status isn't open.
   | ended
-  // A text isn't UTF-8.
+  // A text isn't UTF-8, or a ping is too long.
   | invalid
   // The message's frames, with their headers, exceed the send limit.
   | too_big
@@ -59,6 +59,8 @@ pub type Assembler {
   message: Draft = Draft(),
   // A control frame's payload is kept apart from the message that it may interrupt.
   control: List<u8> = [],
+  // The payload of the daemon's latest ping, until it's answered.
+  unanswered_ping: List<u8>? = none,
   outbox: Outbox = Outbox(),
 }
   // There's always room for the rest of the frame that's arriving.
@@ -225,6 +227,18 @@ export fn Assembler.send(edit self, kind: Kind, payload: [u8]) -> Verdict {
   @outbox.add_message(kind, payload, @fragment_size)
   :accepted
 }
+
+// Queues a ping of up to 125 bytes, ahead of the messages that wait.
+export fn Assembler.ping(edit self, payload: [u8]) -> Verdict {
+  if @state is not :open { return :ended }
+  if payload.size > frame.max_control_size { return :invalid }
+  @outbox.add_urgent(:ping, payload)
+  @unanswered_ping = payload
+  :accepted
+}
+
+// True from when a ping is accepted until a pong with the latest ping's bytes is completed.
+export fn Assembler.is_ping_unanswered(self) -> Bool { @unanswered_ping is not none }
 
 // Returns how many bytes wait in all. Replies have no limit, but grow by no more than about the
 // bytes that are pushed, so stop reading from a peer while too many wait.
@@ -432,7 +446,7 @@ fn Assembler.finish_frame(edit self, incoming: Incoming, on_message: fn(Kind, [u
   match incoming.opcode {
     :continuation | :text | :binary => if incoming.is_final { @finish_message(on_message) }
     :ping => @outbox.add_urgent(:pong, @control)
-    :pong => {}
+    :pong => if @unanswered_ping is some(ping) and ping == @control { @unanswered_ping = none }
     :close => @answer_close()
   }
 }

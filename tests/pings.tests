@@ -1,5 +1,7 @@
-import wsassembler { Assembler }
-import ./client { feed, frame, last, message, middle, ping, pong, reply, text, text_start }
+import wsassembler { Assembler, default_send_limit }
+import ./client {
+  close, drain, feed, frame, hex, last, message, middle, ping, pong, reply, text, text_start,
+}
 
 test "a ping's reply carries the same bytes" {
   payload = List.filled_by(each(0, 1, 125), at => u8(255 - at))
@@ -48,4 +50,58 @@ test "replies leave whole and in order, however little the socket takes" (takes:
     assembler.consume_output(count)
     expect concat([sent, assembler.output()]) == owed
   }
+}
+
+test "pings and pongs go after a frame that's partly drained, and ahead of the others" {
+  (drained, expected) = each(
+    (0, "8a 01 70 89 01 71 01 02 48 65 00 02 6c 6c 80 01 6f"),
+    (1, "01 02 48 65 8a 01 70 89 01 71 00 02 6c 6c 80 01 6f"),
+    (4, "01 02 48 65 8a 01 70 89 01 71 00 02 6c 6c 80 01 6f"),
+    (5, "01 02 48 65 00 02 6c 6c 8a 01 70 89 01 71 80 01 6f"),
+  )
+
+  var assembler = Assembler.with_settings(0, 2, default_send_limit)
+  expect assembler.send(:text, "Hello") == :accepted
+  start = drain(edit assembler, drained)
+  _ = feed(edit assembler, frame(ping, "p"))
+  expect assembler.ping("q") == :accepted
+  expect start + drain(edit assembler) == hex(expected)
+}
+
+test "only a pong with the latest ping's bytes answers it" {
+  var assembler = Assembler(100)
+  expect not assembler.is_ping_unanswered()
+  expect assembler.ping("a") == :accepted
+  expect assembler.ping("b") == :accepted
+  expect drain(edit assembler) == hex("89 01 61 89 01 62")
+  _ = feed(edit assembler, frame(pong, each("a", "", "bb")) + frame(ping, "b"))
+  expect assembler.is_ping_unanswered()
+
+  wire = concat([frame(text_start, "He"), frame(pong, "b"), frame(last, "llo")])
+  expect feed(edit assembler, wire) == [message(:text, "Hello")]
+  expect not assembler.is_ping_unanswered()
+}
+
+test "a pong answers a ping just if its last byte comes afterward" {
+  payload = each("", "p")
+  wire = frame(pong, payload)
+  cut = each(0..=wire.size)
+  var assembler = Assembler(0)
+  _ = feed(edit assembler, wire[..cut])
+  expect assembler.ping(payload) == :accepted
+  _ = feed(edit assembler, wire[cut..])
+  expect assembler.is_ping_unanswered() == (cut == wire.size)
+}
+
+test "a ping may have 125 bytes whatever the send limit, and a longer one changes nothing" {
+  long = "p".repeat(126)
+  var assembler = Assembler.with_settings(0, 1, 0)
+  expect assembler.ping(long) == :invalid and not assembler.is_ping_unanswered()
+  expect assembler.status() == :open and assembler.waiting_size() == 0
+
+  expect assembler.ping(long.bytes[..125]) == :accepted
+  expect assembler.ping(long) == :invalid
+  expect drain(edit assembler) == reply(ping, long.bytes[..125])
+  _ = feed(edit assembler, frame(pong, long.bytes[..125]) + frame(close, ""))
+  expect assembler.ping("") == :ended and not assembler.is_ping_unanswered()
 }

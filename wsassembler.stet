@@ -21,13 +21,16 @@ pub type Violation = violation.Violation
 export const default_fragment_size = 16_384
 export const default_send_limit = 4 << 20
 
-// Once a connection isn't open, its status never changes, and further input is ignored. The output
-// then ends with a closing frame, so drain it and close the socket.
+// Once a connection is closed or refused, its status never changes, and further input is ignored.
+// The output then ends with a closing frame, unless that has left, so drain it and close the
+// socket.
 pub type Status =
   | open
   // The peer sent a closing frame with this code, which is 1005 if it gave none.
   | closed(u16)
   | refused(Violation)
+  // The daemon has closed, and the peer hasn't yet. Go on pushing and draining.
+  | closing
 
 // What became of something that the daemon asked to send. It's accepted whole, or else nothing
 // changes, and this is the first of the reasons that applies.
@@ -35,7 +38,7 @@ pub type Verdict =
   | accepted
   // The status isn't open.
   | ended
-  // A text isn't UTF-8, or a ping is too long.
+  // A text or a reason isn't UTF-8, a code is bad, or a ping or a reason is too long.
   | invalid
   // The message's frames, with their headers, exceed the send limit.
   | too_big
@@ -157,7 +160,7 @@ export fn Assembler.close_reason(self) -> [u8] {
 // mustn't use this assembler.
 export fn Assembler.push(edit self, bytes: [u8], on_message: fn(Kind, [u8])) -> Status {
   claim result == @state
-  claim if old @state is not :open { identical(self, old self) and deliver never called }
+  claim if not old @is_reading() { identical(self, old self) and deliver never called }
   claim @output().starts_with(old @output())
 
   // Nothing is delivered once a closing frame has been read, even from the same bytes.
@@ -190,7 +193,7 @@ export fn Assembler.push(edit self, bytes: [u8], on_message: fn(Kind, [u8])) -> 
   }
 
   var at: Size = 0
-  while at < bytes.size and @state is :open {
+  while at < bytes.size and @is_reading() {
     decreases (bytes.size - at, if @incoming is none { 0 } else { 1 })
     invariant at <= bytes.size and (@is_settled() or not old @is_settled())
     invariant if @state is :open {
@@ -240,6 +243,16 @@ export fn Assembler.ping(edit self, payload: [u8]) -> Verdict {
 // True from when a ping is accepted until a pong with the latest ping's bytes is completed.
 export fn Assembler.is_ping_unanswered(self) -> Bool { @unanswered_ping is not none }
 
+// Queues the closing frame, after all that waits, and stops delivering messages. The code has to be
+// one that a peer may use, and the reason can have up to 123 bytes.
+export fn Assembler.close(edit self, code: Int, reason: [u8]) -> Verdict {
+  if @state is not :open { return :ended }
+  payload = closing.own_payload(code, reason) else return :invalid
+  @outbox.add_closing(payload)
+  @state = :closing
+  :accepted
+}
+
 // Returns how many bytes wait in all. Replies have no limit, but grow by no more than about the
 // bytes that are pushed, so stop reading from a peer while too many wait.
 export fn Assembler.waiting_size(self) -> Size { @outbox.waiting_size() }
@@ -260,7 +273,7 @@ export fn Assembler.consume_output(edit self, count: Size) {
 
 // Reads as much of one header or payload as it can, and returns how many bytes that took.
 fn Assembler.advance(edit self, bytes: [u8], on_message: fn(Kind, [u8])) -> Size fails Violation {
-  proved require bytes.size > 0 and @state is :open
+  proved require bytes.size > 0 and @is_reading()
 
   // It takes some bytes or finishes a frame, so the loop in `push` can't be stuck.
   claim if succeeds {
@@ -312,11 +325,13 @@ fn Assembler.advance(edit self, bytes: [u8], on_message: fn(Kind, [u8])) -> Size
   used
 }
 
+fn Assembler.is_reading(self) -> Bool { @state is :open | :closing }
+
 // How many more bytes the message may have.
 fn Assembler.room(self) -> Size { @max_message_size - @message.bytes.size }
 
 fn Assembler.read_header(edit self, bytes: [u8]) -> Size fails Violation {
-  proved require bytes.size > 0 and @incoming is none and @state is :open
+  proved require bytes.size > 0 and @incoming is none and @is_reading()
   claim terminates
 
   spec taken = (old @reader()).first_part(bytes)
@@ -381,7 +396,7 @@ fn Assembler.begin_frame(edit self, header: frame.Header) {
 }
 
 fn Assembler.read_payload(edit self, incoming: Incoming, bytes: [u8]) -> Size fails Violation {
-  proved require @incoming == some(incoming) and @state is :open
+  proved require @incoming == some(incoming) and @is_reading()
   claim terminates
 
   spec taken = bytes[..min(bytes.size, incoming.remaining)]
@@ -419,7 +434,7 @@ fn Assembler.read_payload(edit self, incoming: Incoming, bytes: [u8]) -> Size fa
 
 fn Assembler.finish_frame(edit self, incoming: Incoming, on_message: fn(Kind, [u8]))
     fails Violation {
-  proved require @incoming == some(incoming) and incoming.remaining == 0 and @state is :open
+  proved require @incoming == some(incoming) and incoming.remaining == 0 and @is_reading()
 
   claim if (old @reader()).finish_any_frame() returns done {
     succeeds
@@ -456,7 +471,7 @@ fn Assembler.finish_message(edit self, on_message: fn(Kind, [u8])) fails Violati
 
   kind = @message.kind else panic("no message")
   if @message.is_mid_character() { fail :invalid_utf8 }
-  deliver(kind, @message.bytes, on_message)
+  if @state is :open { deliver(kind, @message.bytes, on_message) }
   @message.clear()
 }
 
@@ -468,15 +483,15 @@ fn Assembler.answer_close(edit self) fails Violation {
   @end(:closed(code), code)
 }
 
-// Drops any unfinished message, and queues the connection's last frame.
+// Drops any unfinished message, and queues the closing frame unless the daemon has.
 fn Assembler.end(edit self, status: Status, code: u16) {
   claim if status is :refused(violation) and code == violation.close_code {
     refusal = rfc.refusal(@max_message_size, violation)
     @reader() == refusal.reader and @output() == old @output() + refusal.replies
   }
 
+  if @state is :open { @outbox.add_last(closing.reply_payload(code)) }
   @state = status
   @incoming = none
   @message.clear()
-  @outbox.add_last(closing.reply_payload(code))
 }

@@ -1,6 +1,7 @@
 // The payload of a closing frame (RFC 6455, sections 5.5.1 and 7.4), which is either empty,
 // or a two-byte code and then a reason.
 
+import ./frame
 import ./rfc
 import ./violation { Violation }
 
@@ -22,6 +23,14 @@ pub fn read_code(payload: [u8]) -> u16 fails Violation {
 
 pub fn reply_payload(code: u16) -> List<u8> {
   if code == no_code { [] } else { code.be_bytes().list() }
+}
+
+// The payload for the daemon's own close, or none if it may not be sent.
+pub fn own_payload(code: Int, reason: [u8]) -> List<u8>? {
+  short_code = try u16.of(code)
+  if not may_be_sent(short_code) { return none }
+  if code_size + reason.size > frame.max_control_size or reason.utf8() is none { return none }
+  short_code.be_bytes().list() + reason
 }
 
 // 1012 to 1014 were registered after the RFC was written.

@@ -14,6 +14,8 @@ pub type Outbox {
   ordinary: ByteQueue = ByteQueue(),
   // How many bytes are left of an ordinary frame that's partly drained.
   unfinished: Size = 0,
+  // Whether the closing frame has been added.
+  pub readonly is_closed: Bool = false,
 }
 
 pub fn Outbox.new() -> Outbox { Outbox {} }
@@ -30,8 +32,16 @@ pub fn Outbox.add_message(edit self, kind: Kind, payload: [u8], fragment_size: F
   wire.put_message(edit @ordinary, kind, payload, fragment_size)
 }
 
+// Adds a ping or a pong, unless some of the closing frame has been drained.
 pub fn Outbox.add_urgent(edit self, opcode: Opcode, payload: [u8]) {
+  if @is_closed and @unfinished == @ordinary.pending().size { return }
   wire.put_final(edit @urgent, opcode, payload)
+}
+
+// Adds a closing frame that later pongs can still go ahead of.
+pub fn Outbox.add_closing(edit self, payload: [u8]) {
+  wire.put_final(edit @ordinary, :close, payload)
+  @is_closed = true
 }
 
 // Adds the closing frame of a connection that has ended. If only urgent frames wait, it joins them,
@@ -39,6 +49,7 @@ pub fn Outbox.add_urgent(edit self, opcode: Opcode, payload: [u8]) {
 pub fn Outbox.add_last(edit self, payload: [u8]) {
   edit queue = if @ordinary.is_empty() { @urgent } else { @ordinary }
   wire.put_final(edit queue, :close, payload)
+  @is_closed = true
 }
 
 pub fn Outbox.consume(edit self, count: Size) {

@@ -45,6 +45,12 @@ pub type Verdict =
   // Those frames and all the waiting bytes together exceed it.
   | full
 
+// A whole message. Its bytes are the daemon's own, so no use of any assembler disturbs them.
+pub data Message { kind: Kind, payload: List<u8> }
+
+// How many bytes a push took, and the message that the last of them completed, if it did.
+pub data Pushed { used: Size, message: Message? }
+
 // The frame whose payload is arriving. `mask` lines up with the next byte.
 type Incoming { opcode: Opcode, is_final: Bool, remaining: Size, mask: u32 }
 
@@ -218,6 +224,22 @@ export fn Assembler.push(edit self, bytes: [u8], on_message: fn(Kind, [u8])) -> 
   proof rfc.nothing_follows_the_end(@reader(), bytes[at..])
   prove @forecast(bytes[at..]) == rfc.Outcome { reader: @reader(), replies: @output() }
   @state
+}
+
+// Like `push`, but stops after a message, so that the daemon can answer before it pushes the rest.
+// If there's no message, it has used all the bytes. The result has to be dropped.
+export fn Assembler.push_until_message(edit self, bytes: [u8]) -> Pushed {
+  var at: Size = 0, found: Message? = none
+  while at < bytes.size and @is_reading() and found is none {
+    at += @advance(bytes[at..], (kind, payload) => {
+      found = Message { kind, payload }
+    }) catch violation {
+      @end(:refused(violation), violation.close_code)
+      break
+    }
+  }
+
+  Pushed { used: if found is none { bytes.size } else { at }, message: found }
 }
 
 // Queues a copy of a message.

@@ -39,7 +39,7 @@ pub fn frame(first: u8, payload: [u8], key: [u8; 4] = usual_key) -> List<u8> {
   bytes
 }
 
-pub data Message { kind: Kind, payload: List<u8> }
+pub type Message = wsassembler.Message
 
 pub fn message(kind: Kind, payload: [u8]) -> Message { Message { kind, payload } }
 

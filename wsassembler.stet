@@ -352,7 +352,9 @@ fn Assembler.is_reading(self) -> Bool { @state is :open | :closing }
 // How many more bytes the message may have.
 fn Assembler.room(self) -> Size { @max_message_size - @message.bytes.size }
 
-fn Assembler.read_header(edit self, bytes: [u8]) -> Size fails Violation {
+// This and `read_payload` are inline because they're hot, and each way to push has its own
+// `advance`.
+inline fn Assembler.read_header(edit self, bytes: [u8]) -> Size fails Violation {
   proved require bytes.size > 0 and @incoming is none and @is_reading()
   claim terminates
 
@@ -417,7 +419,8 @@ fn Assembler.begin_frame(edit self, header: frame.Header) {
   }
 }
 
-fn Assembler.read_payload(edit self, incoming: Incoming, bytes: [u8]) -> Size fails Violation {
+inline fn Assembler.read_payload(edit self, incoming: Incoming, bytes: [u8]) -> Size
+    fails Violation {
   proved require @incoming == some(incoming) and @is_reading()
   claim terminates
 

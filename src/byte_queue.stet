@@ -18,7 +18,7 @@ pub fn ByteQueue.add(edit self, bytes: [u8]) {
 }
 
 pub fn ByteQueue.consume(edit self, count: Size) {
-  require count <= @pending().size
+  proved require count <= @pending().size
   claim @pending() == (old @pending())[count..]
 
   // What's left is only moved once more than that has been taken, so even a drain of one byte at a

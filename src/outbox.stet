@@ -35,12 +35,12 @@ pub fn Outbox.add_message(edit self, kind: Kind, payload: [u8], fragment_size: F
 // Adds a ping or a pong, unless some of the closing frame has been drained.
 pub fn Outbox.add_urgent(edit self, opcode: Opcode, payload: [u8]) {
   if @is_closed and @unfinished == @ordinary.pending().size { return }
-  wire.put_final(edit @urgent, opcode, payload)
+  wire.put_control(edit @urgent, opcode, payload)
 }
 
 // Adds a closing frame that later pongs can still go ahead of.
 pub fn Outbox.add_closing(edit self, payload: [u8]) {
-  wire.put_final(edit @ordinary, :close, payload)
+  wire.put_control(edit @ordinary, :close, payload)
   @is_closed = true
 }
 
@@ -48,12 +48,12 @@ pub fn Outbox.add_closing(edit self, payload: [u8]) {
 // so that a daemon that sends nothing itself is lent all its replies at once.
 pub fn Outbox.add_last(edit self, payload: [u8]) {
   edit queue = if @ordinary.is_empty() { @urgent } else { @ordinary }
-  wire.put_final(edit queue, :close, payload)
+  wire.put_control(edit queue, :close, payload)
   @is_closed = true
 }
 
 pub fn Outbox.consume(edit self, count: Size) {
-  require count <= @stretch().size
+  proved require count <= @stretch().size
 
   if @is_urgent_next() {
     @urgent.consume(count)

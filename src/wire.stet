@@ -21,12 +21,14 @@ pub fn put_message(edit queue: ByteQueue, kind: Kind, payload: [u8], fragment_si
     rest = rest[fragment_size..]
   }
 
-  put_final(edit queue, opcode, rest)
+  put_frame(edit queue, frame.final_bit | opcode.bits, rest)
 }
 
-// Adds a control frame, or a message's last.
-pub fn put_final(edit queue: ByteQueue, opcode: Opcode, payload: [u8]) {
-  put_frame(edit queue, frame.final_bit | opcode.bits, payload)
+pub inline fn put_control(edit queue: ByteQueue, opcode: Opcode, payload: [u8]) {
+  proved require payload.size <= frame.max_control_size
+
+  queue.add([frame.final_bit | opcode.bits, u8(payload.size)])
+  queue.add(payload)
 }
 
 // The size of the first of some frames that were written here, with its header.

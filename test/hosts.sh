@@ -14,6 +14,9 @@ link() {
 link examples/chat.c -o tmp/hosts/chat
 PYTHONPATH=examples python3 -B test/test_chat.py
 
+link examples/room.c -o tmp/hosts/room
+PYTHONPATH=examples python3 -B test/test_room.py
+
 link test/api.c -o tmp/hosts/api
 tmp/hosts/api
 

@@ -1,0 +1,148 @@
+// A room that relays each message to all its peers, the sender included, and closes with 1008 any
+// whose queue is full. Each argument is the number of an inherited socket, with its opening
+// handshake already done. guests.py starts it that way. It ends when all the peers have left.
+#include <errno.h>
+#include <poll.h>
+#include <stdio.h>
+#include <stdlib.h>
+#include <sys/socket.h>
+#include <time.h>
+#include <unistd.h>
+
+#include "wsassembler.h"
+
+enum {
+  // This is well under the send limit, so no message is too big to relay.
+  MAX_MESSAGE_SIZE = 1 << 20,
+  // Replies have no limit, so a peer isn't read from while this much waits. Messages alone never
+  // reach it, so a peer that's only behind still has its pings answered.
+  MAX_WAITING_OUTPUT = wsassembler_default_send_limit + (1 << 16),
+  POLICY_VIOLATION = 1008,
+  LINGER_SECONDS = 2,
+};
+
+typedef struct {
+  int socket;
+  wsassembler_Assembler assembler;
+  bool has_stopped_sending;
+  // When to give up on its hanging up. This is 0 until the closing frame has been written.
+  time_t deadline;
+} Peer;
+
+typedef struct {
+  Peer *peers;
+  size_t count;
+} Room;
+
+// Any other error from a socket is the end of that connection, and mustn't end the room.
+static bool can_retry(void) { return errno == EAGAIN || errno == EWOULDBLOCK || errno == EINTR; }
+
+static int64_t waiting(const Peer *peer) {
+  return wsassembler_Assembler_waiting_size(&peer->assembler);
+}
+
+static bool can_read(const Peer *peer) {
+  return !peer->has_stopped_sending && waiting(peer) < MAX_WAITING_OUTPUT;
+}
+
+static void relay(Room *room, const wsassembler_Message *message) {
+  wsassembler_Bytes payload = {message->payload.data, message->payload.size};
+  for (size_t i = 0; i < room->count; i++) {
+    wsassembler_Assembler *assembler = &room->peers[i].assembler;
+    if (wsassembler_Assembler_send(assembler, message->kind, payload) == wsassembler_Verdict_full) {
+      wsassembler_Assembler_close(assembler, POLICY_VIOLATION, (wsassembler_Bytes){NULL, 0});
+    }
+  }
+}
+
+// Pushes what the socket has, and relays each message before the bytes after it are read.
+static void receive(Room *room, Peer *peer) {
+  uint8_t bytes[1 << 14];
+  ssize_t size = recv(peer->socket, bytes, sizeof bytes, MSG_DONTWAIT);
+  if (size == 0 || (size < 0 && !can_retry())) peer->has_stopped_sending = true;
+  for (ssize_t at = 0; at < size;) {
+    wsassembler_Bytes rest = {bytes + at, (size_t)(size - at)};
+    wsassembler_Pushed pushed = wsassembler_Assembler_push_until_message(&peer->assembler, rest);
+    at += pushed.used;
+    if (pushed.message.is_some) relay(room, &pushed.message.value);
+    wsassembler_drop_Pushed(&pushed);
+  }
+}
+
+// Writes as much of the queue as the socket takes, a stretch at a time.
+static void drain(Peer *peer) {
+  while (waiting(peer) > 0) {
+    wsassembler_Bytes output = wsassembler_Assembler_output(&peer->assembler);
+    ssize_t sent = send(peer->socket, output.data, output.size, MSG_DONTWAIT | MSG_NOSIGNAL);
+    if (sent < 0 && can_retry()) return;
+    if (sent < 0) {
+      // The peer will get nothing more, but what it has already sent is still to be relayed.
+      shutdown(peer->socket, SHUT_WR);
+      sent = output.size;
+    }
+    wsassembler_Assembler_consume_output(&peer->assembler, sent);
+  }
+}
+
+// Closing a socket that has unread input resets it, and the peer could lose the closing frame. So
+// once that's written, the peer has a little time to answer and hang up.
+static void linger_if_ended(Peer *peer) {
+  bool is_open = wsassembler_Assembler_status(&peer->assembler).kind == wsassembler_Status_open;
+  if (is_open || waiting(peer) > 0 || peer->deadline != 0) return;
+  shutdown(peer->socket, SHUT_WR);
+  peer->deadline = time(NULL) + LINGER_SECONDS;
+}
+
+static bool has_left(const Peer *peer) {
+  if (peer->has_stopped_sending) return waiting(peer) == 0;
+  return peer->deadline != 0 && time(NULL) > peer->deadline;
+}
+
+static void serve_once(Room *room, struct pollfd *wanted) {
+  for (size_t i = 0; i < room->count; i++) {
+    Peer *peer = &room->peers[i];
+    short events = (can_read(peer) ? POLLIN : 0) | (waiting(peer) > 0 ? POLLOUT : 0);
+    wanted[i] = (struct pollfd){peer->socket, events, 0};
+  }
+  // It wakes each second to look at the deadlines.
+  if (poll(wanted, room->count, 1000) < 0 && !can_retry()) {
+    perror("poll");
+    exit(1);
+  }
+
+  // This goes backward, so that the last peer can fill the place of one that has left.
+  for (size_t i = room->count; i-- > 0;) {
+    Peer *peer = &room->peers[i];
+    if (wanted[i].revents != 0) {
+      if (can_read(peer)) receive(room, peer);
+      drain(peer);
+    }
+    linger_if_ended(peer);
+    if (has_left(peer)) {
+      close(peer->socket);
+      wsassembler_drop_Assembler(&peer->assembler);
+      *peer = room->peers[--room->count];
+    }
+  }
+}
+
+int main(int argc, char **argv) {
+  if (argc < 2) {
+    fputs("usage: room SOCKET...\n", stderr);
+    return 2;
+  }
+  Room room = {calloc(argc - 1, sizeof(Peer)), argc - 1};
+  struct pollfd *wanted = calloc(room.count, sizeof *wanted);
+  if (!room.peers || !wanted) {
+    perror("calloc");
+    return 1;
+  }
+  for (size_t i = 0; i < room.count; i++) {
+    room.peers[i].socket = atoi(argv[i + 1]);
+    wsassembler_Assembler_new(MAX_MESSAGE_SIZE, &room.peers[i].assembler);
+  }
+
+  while (room.count > 0) serve_once(&room, wanted);
+  free(wanted);
+  free(room.peers);
+}

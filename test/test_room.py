@@ -1,0 +1,117 @@
+"""Drives the room example over real sockets. hosts.sh builds it and runs this."""
+
+import subprocess
+import sys
+import unittest
+from concurrent.futures import ThreadPoolExecutor, wait
+
+from guests import enter
+from peer import BINARY, CLOSE, CONTINUATION, PING, TEXT, frame
+
+ROOM = "tmp/hosts/room"
+LIMIT = 1 << 20
+PONG = 10
+
+
+def heard_by(guest):
+    """Yields the opcode and payload of each whole message or control frame, until the end."""
+    with guest.makefile("rb") as stream:
+        kind, joined = None, b""
+        while header := stream.read(2):
+            opcode, size = header[0] & 0x7F, header[1]
+            if size >= 126:
+                size = int.from_bytes(stream.read({126: 2, 127: 8}[size]), "big")
+            payload = stream.read(size)
+            assert len(payload) == size
+            if opcode >= CLOSE:
+                yield opcode, payload
+                continue
+            assert (opcode == CONTINUATION) == (kind is not None)
+            kind, joined = kind or opcode, joined + payload
+            if header[0] & 0x80:
+                yield kind, joined
+                kind, joined = None, b""
+        assert kind is None
+
+
+class Room(unittest.TestCase):
+    def enter(self, count):
+        guests, self.room = enter(ROOM, count)
+        self.addCleanup(self.room.kill)
+        self.addCleanup(lambda: self.assertEqual(self.room.wait(60), 0))
+        for guest in guests:
+            guest.settimeout(60)
+            self.addCleanup(guest.close)
+        return guests
+
+    def test_the_demo(self):
+        printed = subprocess.check_output([sys.executable, "-B", "examples/guests.py", ROOM])
+        self.assertEqual(
+            printed,
+            b"Ann got: 81 02 48 69 88 02 03 e8\nBob got: 81 02 48 69 81 02 4f 68 88 02 03 e8\n",
+        )
+
+    def test_peers_that_talk_at_once_all_hear_the_same(self):
+        guests = self.enter(4)
+        said = [[b"%d says %d" % (who, n) for n in range(5000)] for who in range(4)]
+
+        def talk(guest, texts):
+            for text in texts:
+                guest.sendall(frame(TEXT, text))
+            heard = heard_by(guest)
+            return [next(heard) for _ in range(4 * 5000)]
+
+        with ThreadPoolExecutor(4) as pool:
+            first, *others = pool.map(talk, guests, said)
+        self.assertTrue(others == [first] * 3)
+        for who, texts in enumerate(said):
+            theirs = [item for item in first if item[1].startswith(b"%d " % who)]
+            self.assertTrue(theirs == [(TEXT, text) for text in texts])
+
+    def test_a_peer_that_falls_behind_is_closed_with_1008_and_the_room_goes_on(self):
+        talker, idler = self.enter(2)
+        echoes = heard_by(talker)
+        messages = [(BINARY, bytes([number]) * LIMIT) for number in range(8)]
+        for message in messages:
+            talker.sendall(frame(*message))
+            self.assertTrue(next(echoes) == message)
+
+        # Once the echo is back, the room has read the ping that was sent before it.
+        idler.sendall(frame(PING, b"alive") + frame(TEXT, b"too late"))
+        talker.sendall(frame(TEXT, b"still here"))
+        self.assertEqual(next(echoes), (TEXT, b"still here"))
+
+        # The socket has taken the start of the first, so four of them fit in the send limit.
+        expected = [(PONG, b"alive"), *messages[:4], (CLOSE, b"\x03\xf0")]
+        self.assertTrue(list(heard_by(idler)) == expected)
+
+    def test_a_peer_that_pings_and_does_not_read_holds_up_only_itself(self):
+        pinger, talker = self.enter(2)
+        pings = frame(PING, bytes(125)) * 60_000 + frame(CLOSE, b"")
+        with ThreadPoolExecutor(1) as pool:
+            sending = pool.submit(pinger.sendall, pings)
+            self.assertFalse(wait([sending], 0.5).done)
+            talker.sendall(frame(PING, b"me") + frame(CLOSE, b""))
+            self.assertEqual(list(heard_by(talker)), [(PONG, b"me"), (CLOSE, b"")])
+            heard = list(heard_by(pinger))
+        self.assertTrue(heard == [(PONG, bytes(125))] * 60_000 + [(CLOSE, b"")])
+
+    def test_what_a_peer_said_is_relayed_however_it_leaves(self):
+        for ending in b"", frame(TEXT, b"cut off")[:-1], frame(CLOSE, b""), b"\xff":
+            leaver, listener = self.enter(2)
+            messages = [(TEXT, b""), (BINARY, bytes(50_000)), (TEXT, b"bye")]
+            leaver.sendall(b"".join(frame(*message) for message in messages) + ending)
+            leaver.close()
+            heard = heard_by(listener)
+            self.assertTrue([next(heard) for _ in messages] == messages)
+            listener.sendall(frame(CLOSE, b""))
+            self.assertEqual(list(heard), [(CLOSE, b"")])
+
+    def test_a_refused_peer_that_never_hangs_up_is_dropped(self):
+        (guest,) = self.enter(1)
+        guest.sendall(frame(BINARY, bytes(LIMIT + 1)))
+        self.assertEqual(list(heard_by(guest)), [(CLOSE, b"\x03\xf1")])
+        self.assertEqual(self.room.wait(60), 0)
+
+
+unittest.main()

@@ -123,6 +123,68 @@ static void a_callback_may_use_another_assembler(wsassembler_Assembler *assemble
   wsassembler_drop_Assembler(&other);
 }
 
+static wsassembler_Verdict send_binary(wsassembler_Assembler *assembler, uint8_t *bytes, size_t size) {
+  wsassembler_Bytes payload = {bytes, size};
+  return wsassembler_Assembler_send(assembler, wsassembler_Kind_binary, payload);
+}
+
+static void a_message_may_be_sent_back_and_then_reused(wsassembler_Assembler *assembler) {
+  wsassembler_Bytes bytes = {wire, put_frame(wire, FINAL | BINARY, "Hi", 2)};
+  wsassembler_Pushed pushed = wsassembler_Assembler_push_until_message(assembler, bytes);
+  EXPECT(pushed.used == 8 && pushed.message.is_some);
+  wsassembler_U8List payload = pushed.message.value.payload;
+  EXPECT(send_binary(assembler, payload.data, payload.size) == wsassembler_Verdict_accepted);
+  push(assembler, wire, put_frame(wire, FINAL | BINARY, "No", 2));
+  EXPECT(memcmp(payload.data, "Hi", 2) == 0);
+  wsassembler_drop_Pushed(&pushed);
+
+  uint8_t buffer[] = {'A'};
+  EXPECT(send_binary(assembler, buffer, 1) == wsassembler_Verdict_accepted);
+  buffer[0] = 'Z';
+  wsassembler_Bytes output = wsassembler_Assembler_output(assembler);
+  EXPECT(output.size == 7 && memcmp(output.data, "\x82\x02Hi\x82\x01\x41", 7) == 0);
+}
+
+static void only_what_waits_takes_memory(wsassembler_Assembler *assembler) {
+  for (int i = 0; i < 3; i++) EXPECT(send_binary(assembler, zeros, BIG) == wsassembler_Verdict_accepted);
+  size_t held = bytes_in_use;
+  EXPECT(send_binary(assembler, zeros, BIG) == wsassembler_Verdict_full && bytes_in_use == held);
+  for (int i = 0; i < 1000; i++) {
+    wsassembler_Assembler_consume_output(assembler, 50000);
+    while (send_binary(assembler, zeros, 1000) == wsassembler_Verdict_accepted) {}
+    EXPECT(bytes_in_use <= 4 * wsassembler_default_send_limit);
+  }
+  wsassembler_Assembler_consume_output(assembler, wsassembler_Assembler_output(assembler).size);
+  EXPECT(wsassembler_Assembler_waiting_size(assembler) == 0 && bytes_in_use < IDLE_MEMORY);
+}
+
+static void nothing_to_send_may_be_a_null_pointer(wsassembler_Assembler *assembler) {
+  wsassembler_Bytes nothing = {NULL, 0};
+  EXPECT(wsassembler_Assembler_push_until_message(assembler, nothing).used == 0);
+  EXPECT(send_binary(assembler, NULL, 0) == wsassembler_Verdict_accepted);
+  EXPECT(wsassembler_Assembler_ping(assembler, nothing) == wsassembler_Verdict_accepted);
+  EXPECT(wsassembler_Assembler_close(assembler, 1000, nothing) == wsassembler_Verdict_accepted);
+  EXPECT(wsassembler_Assembler_is_ping_unanswered(assembler));
+  EXPECT(wsassembler_Assembler_waiting_size(assembler) == 8);
+}
+
+static bool can_begin(int64_t fragment_size, int64_t send_limit) {
+  // A new assembler has no memory to leak.
+  wsassembler_Assembler made;
+  return wsassembler_TRY(NULL, wsassembler_Assembler_with_settings(0, fragment_size, send_limit, &made)) ==
+         wsassembler_RETURNED;
+}
+
+static void a_setting_that_is_out_of_range_stops_the_call(void) {
+  const int64_t most = (int64_t)1 << 56;
+  EXPECT(can_begin(1, 0) && can_begin(most, most));
+  EXPECT(!can_begin(0, 0) && !can_begin(-1, 0) && !can_begin(most + 1, 0));
+  EXPECT(!can_begin(1, -1) && !can_begin(1, most + 1));
+}
+
+_Static_assert(wsassembler_Status_closed == 1 && wsassembler_Status_refused == 2,
+               "a daemon may have logged these numbers, or indexed a table by them");
+
 static void run(void (*test)(wsassembler_Assembler *)) {
   wsassembler_Assembler assembler;
   wsassembler_Assembler_new((int64_t)1 << 56, &assembler);
@@ -143,4 +205,8 @@ int main(void) {
   run(consuming_what_is_not_there_stops_the_call);
   run(running_out_of_memory_loses_only_that_assembler);
   run(a_callback_may_use_another_assembler);
+  run(a_message_may_be_sent_back_and_then_reused);
+  run(only_what_waits_takes_memory);
+  run(nothing_to_send_may_be_a_null_pointer);
+  a_setting_that_is_out_of_range_stops_the_call();
 }

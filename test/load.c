@@ -1,5 +1,5 @@
-// Pushes large streams through the built library, checks all that comes out, and prints how fast
-// that went. The times include the checks.
+// Pushes and sends large streams through the built library, checks all that comes out, and prints
+// how fast that went. The times include the checks.
 #include <time.h>
 
 #include "client.h"
@@ -20,6 +20,10 @@ static double seconds(void) {
 }
 
 static size_t smaller(size_t a, size_t b) { return a < b ? a : b; }
+
+static void print_speed(const char *name, size_t size, size_t count, double taken) {
+  printf("%-42s %8.0f MB/s %13.0f ns a message\n", name, size / taken / 1e6, taken * 1e9 / count);
+}
 
 static void check_message(void *context, wsassembler_Kind kind, wsassembler_Bytes payload) {
   (void)kind;
@@ -71,10 +75,51 @@ static void run(Load load) {
   double taken = seconds() - start;
 
   EXPECT(expected.count == load.message_count && sent == 3 * (fragments - 1) * load.message_count);
-  printf("%-42s %8.0f MB/s %13.0f ns a message\n", load.name, size / taken / 1e6,
-         taken * 1e9 / load.message_count);
+  print_speed(load.name, size, load.message_count, taken);
   wsassembler_drop_Assembler(&assembler);
   free(wire);
+  free(payload);
+}
+
+static void expect_to_drain(wsassembler_Assembler *assembler, const void *bytes, size_t size) {
+  wsassembler_Bytes output = wsassembler_Assembler_output(assembler);
+  EXPECT(output.size >= size && memcmp(output.data, bytes, size) == 0);
+  wsassembler_Assembler_consume_output(assembler, size);
+}
+
+// Queues all the messages, and then drains them with a ping in the middle of each frame. If a ping
+// or a drain took time in proportion to the backlog, this would take hours.
+static void run_backlog(const char *name, size_t fragment_size, size_t fragments, size_t count) {
+  size_t size = fragment_size * fragments;
+  uint8_t *payload = malloc(size), *header = malloc(fragment_size + MAX_HEADER_SIZE);
+  EXPECT(payload && header);
+  for (size_t at = 0; at < size; at++) payload[at] = ' ' + at % 89;
+  size_t header_size = put_frame(header, 0, payload, fragment_size) - fragment_size - 4;
+  header[1] -= 0x80;
+
+  wsassembler_Assembler assembler;
+  wsassembler_Assembler_with_settings(0, fragment_size, (int64_t)1 << 56, &assembler);
+  wsassembler_Bytes text = {payload, size}, ping = {(const uint8_t *)"p", 1};
+  double start = seconds();
+  for (size_t message = 0; message < count; message++) {
+    wsassembler_Verdict verdict = wsassembler_Assembler_send(&assembler, wsassembler_Kind_text, text);
+    EXPECT(verdict == wsassembler_Verdict_accepted);
+  }
+  for (size_t frame = 0; frame < count * fragments; frame++) {
+    size_t fragment = frame % fragments;
+    header[0] = (fragment == 0 ? TEXT : CONTINUATION) | (fragment == fragments - 1 ? FINAL : 0);
+    expect_to_drain(&assembler, header, header_size);
+    EXPECT(wsassembler_Assembler_ping(&assembler, ping) == wsassembler_Verdict_accepted);
+    expect_to_drain(&assembler, payload + fragment * fragment_size, fragment_size);
+    expect_to_drain(&assembler, "\x89\x01p", 3);
+    if (frame % 1024 == 0) EXPECT(seconds() - start < 60);
+  }
+  double taken = seconds() - start;
+
+  EXPECT(wsassembler_Assembler_waiting_size(&assembler) == 0);
+  print_speed(name, size * count, count, taken);
+  wsassembler_drop_Assembler(&assembler);
+  free(header);
   free(payload);
 }
 
@@ -87,4 +132,9 @@ int main(void) {
   run((Load){"mixed text of 60 KB in 4 KB fragments", TEXT, mixed, 60000, 4096, 2000, 16384});
   run((Load){"mixed text of 200 MB in one frame", TEXT, mixed, 200000000, 200000000, 1, 16384});
   run((Load){"mixed text of 5 MB in one-byte fragments", TEXT, mixed, 5000000, 1, 1, 16384});
+  run_backlog("sending behind 20,000 lines", 60, 1, 20000);
+  run_backlog("sending behind 2,000,000 lines", 60, 1, 2000000);
+  run_backlog("sending 200 MB in 16 KB fragments", 16384, 12207, 1);
+  run_backlog("sending 200 MB in one frame", 200000000, 1, 1);
+  run_backlog("sending 5 MB in one-byte fragments", 1, 5000000, 1);
 }

@@ -270,7 +270,7 @@ export fn Assembler.is_ping_unanswered(self) -> Bool { @unanswered_ping is not n
 export fn Assembler.close(edit self, code: Int, reason: [u8]) -> Verdict {
   if @state is not :open { return :ended }
   payload = closing.own_payload(code, reason) else return :invalid
-  @outbox.add_closing(payload)
+  @outbox.add_closing(payload, expects_pings: true)
   @state = :closing
   :accepted
 }
@@ -515,7 +515,10 @@ fn Assembler.end(edit self, status: Status, code: u16) {
     @reader() == refusal.reader and @output() == old @output() + refusal.replies
   }
 
-  if @state is :open { @outbox.add_last(closing.reply_payload(code)) }
+  if @state is :open {
+    @outbox.add_closing(closing.reply_payload(code), expects_pings: false)
+  }
+
   @state = status
   @incoming = none
   @message.clear()

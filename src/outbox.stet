@@ -2,7 +2,9 @@
 
 import ./byte_queue { ByteQueue }
 import ./frame { Opcode }
+import ./listener { Heard }
 import ./message { Kind }
+import ./rfc
 import ./wire { FragmentSize }
 
 // The rest of an ordinary frame that's partly drained leaves first, then the urgent frames, and
@@ -16,7 +18,27 @@ pub type Outbox {
   unfinished: Size = 0,
   // Whether the closing frame has been added.
   pub readonly is_closed: Bool = false,
+  // All that was ever added, and all the bytes that were ever consumed.
+  pub readonly added: ProofOnly<Heard> = proof_only(Heard {}),
+  pub readonly drained: ProofOnly<List<u8>> = proof_only([]),
 }
+  claim @unfinished <= @ordinary.pending().size
+  claim @added.kind is none and @added.partial.size == 0 and @is_closed == (@added.closing.size > 0)
+  // A peer that reads what has left, and then what waits, hears just what was added.
+  claim @added.comes_of(
+    @drained + @ordinary.pending()[..@unfinished] + @urgent.pending(),
+    @ordinary.pending()[@unfinished..],
+  )
+
+// What a new ping or pong would come after, from the start of the connection.
+spec fn Outbox.front(self) -> [u8] {
+  @drained + @ordinary.pending()[..@unfinished] + @urgent.pending()
+}
+
+// What it would go ahead of.
+spec fn Outbox.back(self) -> [u8] { @ordinary.pending()[@unfinished..] }
+
+pub spec fn Outbox.has_backlog(self) -> Bool { not @ordinary.is_empty() }
 
 pub fn Outbox.new() -> Outbox { Outbox {} }
 
@@ -28,46 +50,109 @@ pub fn Outbox.stretch(self) -> [u8] {
   if @urgent.is_empty() { @ordinary.pending() } else { @ordinary.pending()[..@unfinished] }
 }
 
+pub proof fn last_stretch_completes_it(outbox: Outbox) {
+  require outbox.stretch().size == outbox.waiting_size()
+  claim Heard {}.hear(outbox.drained + outbox.stretch()) == some(outbox.added)
+
+  listener.both_parts_are_heard(outbox.added, outbox.front(), outbox.back())
+  prove outbox.front() + outbox.back() == outbox.drained + outbox.stretch()
+}
+
+// True once nothing can go ahead of the closing frame.
+pub fn Outbox.is_sealed(self) -> Bool { @is_closed and @unfinished == @ordinary.pending().size }
+
 pub fn Outbox.add_message(edit self, kind: Kind, payload: [u8], fragment_size: FragmentSize) {
+  proved require not @is_closed
+
+  spec (front, back) = (@front(), @back())
+  spec frames = wire.fragments(wire.opcode_of(kind), payload, fragment_size)
+  spec next = Heard { ..@added, messages: @added.messages + [rfc.Message { kind, payload }] }
+  proof {
+    wire.fragments_are_heard(@added, kind, wire.opcode_of(kind), payload, fragment_size)
+    prove @added.partial + payload == payload
+    listener.back_grows(@added, front, back, frames, next)
+  }
+
   wire.put_message(edit @ordinary, kind, payload, fragment_size)
+  @added = proof_only(next)
+  prove @ordinary.pending()[@unfinished..] == back + frames
+  prove @ordinary.pending()[..@unfinished] == (old @ordinary.pending())[..@unfinished]
 }
 
 // Adds a ping or a pong, unless some of the closing frame has been drained.
 pub fn Outbox.add_urgent(edit self, opcode: Opcode, payload: [u8]) {
-  if @is_closed and @unfinished == @ordinary.pending().size { return }
+  proved require opcode is :ping | :pong and payload.size <= frame.max_control_size
+
+  if @is_sealed() { return }
+  spec (front, whole) = (@front(), [128 + opcode.bits, u8(payload.size)] + payload)
+  proof listener.front_grows(@added, front, @back(), whole)
+  prove wire.framed(128 + opcode.bits, payload) == whole
   wire.put_control(edit @urgent, opcode, payload)
+  @added = proof_only(Heard { ..@added, pings_and_pongs: @added.pings_and_pongs + whole })
+  prove @drained + @ordinary.pending()[..@unfinished] + @urgent.pending() == front + whole
 }
 
-// Adds a closing frame that later pongs can still go ahead of.
-pub fn Outbox.add_closing(edit self, payload: [u8]) {
-  wire.put_control(edit @ordinary, :close, payload)
-  @is_closed = true
-}
+// Adds the closing frame. If no pong can follow and only urgent frames wait, it joins them, so that
+// a daemon that sends nothing itself is lent all its replies at once.
+pub fn Outbox.add_closing(edit self, payload: [u8], expects_pings: Bool) {
+  proved require not @is_closed and payload.size <= frame.max_control_size
 
-// Adds the closing frame of a connection that has ended. If only urgent frames wait, it joins them,
-// so that a daemon that sends nothing itself is lent all its replies at once.
-pub fn Outbox.add_last(edit self, payload: [u8]) {
-  edit queue = if @ordinary.is_empty() { @urgent } else { @ordinary }
-  wire.put_control(edit queue, :close, payload)
+  spec (front, back, whole) = (@front(), @back(), wire.framed(0x88, payload))
+  spec next = Heard { ..@added, closing: [0x88, u8(payload.size)] + payload }
+  proof {
+    wire.frame_is_heard(@added, 0x88, payload)
+    listener.back_grows(@added, front, back, whole, next)
+  }
+
+  if expects_pings or not @ordinary.is_empty() {
+    wire.put_control(edit @ordinary, :close, payload)
+    prove @ordinary.pending()[@unfinished..] == back + whole
+    prove @ordinary.pending()[..@unfinished] == (old @ordinary.pending())[..@unfinished]
+  } else {
+    wire.put_control(edit @urgent, :close, payload)
+    prove @drained + @ordinary.pending()[..@unfinished] + @urgent.pending() == front + whole
+  }
+
   @is_closed = true
+  @added = proof_only(next)
 }
 
 pub fn Outbox.consume(edit self, count: Size) {
   proved require count <= @stretch().size
+  claim @drained == old @drained + (old @stretch())[..count]
+  claim @waiting_size() == old @waiting_size() - count
+  claim if not old @has_backlog() {
+    not @has_backlog() and @stretch() == (old @stretch())[count..]
+  }
 
+  spec (drained, urgent, ordinary) = (@drained, @urgent.pending(), @ordinary.pending())
   if @is_urgent_next() {
     @urgent.consume(count)
+    @drained = proof_only(drained + urgent[..count])
+    prove @drained + ordinary[..@unfinished] + @urgent.pending() == old @front()
     return
   }
 
   // Only the headers that were just drained are read, so the backlog behind them costs nothing.
   var frame_end = @unfinished
   while frame_end < count {
-    frame_end += wire.first_frame_size(@ordinary.pending()[frame_end..])
+    decreases ordinary.size - frame_end
+    invariant frame_end <= ordinary.size and (urgent.size == 0 or count <= frame_end)
+    invariant @added.comes_of(drained + ordinary[..frame_end] + urgent, ordinary[frame_end..])
+
+    spec (front, back) = (drained + ordinary[..frame_end] + urgent, ordinary[frame_end..])
+    proof listener.frame_moves_to_front(@added, front, back)
+    size = wire.first_frame_size(@ordinary.pending()[frame_end..])
+    frame_end += size
+    prove drained + ordinary[..frame_end] + urgent == front + back[..size]
+    prove ordinary[frame_end..] == back[size..]
   }
 
   @unfinished = frame_end - count
   @ordinary.consume(count)
+  @drained = proof_only(drained + ordinary[..count])
+  prove @drained + @ordinary.pending()[..@unfinished] == drained + ordinary[..frame_end]
+  prove @ordinary.pending()[@unfinished..] == ordinary[frame_end..]
 }
 
 fn Outbox.is_urgent_next(self) -> Bool { @unfinished == 0 and not @urgent.is_empty() }

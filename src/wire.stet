@@ -1,21 +1,63 @@
 // Writes a server's frames (RFC 6455, section 5.2), which have no mask.
 
+part proofs/wire
+
 import ./byte_queue { ByteQueue }
 import ./frame { Opcode }
+import ./listener { Heard }
 import ./message { Kind }
+import ./rfc
 
 pub type FragmentSize = Int where 1 <= it <= 1 << 56
 
+pub spec fn framed(first: u8, payload: [u8]) -> [u8] {
+  opaque
+  if payload.size < 126 { return [first, u8(payload.size)] + payload }
+  if payload.size < 65536 {
+    [first, 126] + big_endian_bytes(payload.size, 2) + payload
+  } else {
+    [first, 127] + big_endian_bytes(payload.size, 8) + payload
+  }
+}
+
+// A message's frames, of which the first has this opcode, and all but the last have this size.
+pub spec fn fragments(opcode: u8, payload: [u8], size: FragmentSize) -> [u8] {
+  opaque
+
+  decreases payload.size
+
+  if payload.size <= size { return framed(u8.wrap(128 + opcode), payload) }
+  framed(opcode, payload[..size]) + fragments(0, payload[size..], size)
+}
+
+pub spec fn opcode_of(kind: Kind) -> u8 {
+  if kind is :text { 1 } else { 2 }
+}
+
 // How many bytes a message's frames take, with their headers.
 pub fn message_size(payload: [u8], fragment_size: FragmentSize) -> Int {
+  claim every opcode: u8 { result == fragments(opcode, payload, fragment_size).size }
+
   earlier = max(payload.size - 1, 0) / fragment_size
   last_size = payload.size - earlier * fragment_size
-  payload.size + earlier * header_size(fragment_size) + header_size(last_size)
+  size = payload.size + earlier * header_size(fragment_size) + header_size(last_size)
+  prove every opcode: u8 { size == fragments(opcode, payload, fragment_size).size } by {
+    size_of_fragments(opcode, payload, fragment_size, earlier, last_size)
+  }
+
+  size
 }
 
 pub fn put_message(edit queue: ByteQueue, kind: Kind, payload: [u8], fragment_size: FragmentSize) {
+  spec expected = old queue.pending() + fragments(opcode_of(kind), payload, fragment_size)
+  claim queue.pending() == expected
+
   var opcode: Opcode = if kind is :text { :text } else { :binary }, rest = payload
   while rest.size > fragment_size {
+    decreases rest.size
+    invariant not opcode.is_control
+    invariant queue.pending() + fragments(opcode.bits, rest, fragment_size) == expected
+
     put_frame(edit queue, opcode.bits, rest[..fragment_size])
     opcode = :continuation
     rest = rest[fragment_size..]
@@ -26,6 +68,7 @@ pub fn put_message(edit queue: ByteQueue, kind: Kind, payload: [u8], fragment_si
 
 pub inline fn put_control(edit queue: ByteQueue, opcode: Opcode, payload: [u8]) {
   proved require payload.size <= frame.max_control_size
+  claim queue.pending() == old queue.pending() + framed(128 + opcode.bits, payload)
 
   queue.add([frame.final_bit | opcode.bits, u8(payload.size)])
   queue.add(payload)
@@ -33,6 +76,10 @@ pub inline fn put_control(edit queue: ByteQueue, opcode: Opcode, payload: [u8]) 
 
 // The size of the first of some frames that were written here, with its header.
 pub fn first_frame_size(frames: [u8]) -> Size {
+  proved require listener.first_frame(frames) is not none
+  claim listener.first_frame(frames) is some(first) and result == first.size
+
+  proof { unfold listener.first_frame(frames) }
   match frames[1] {
     126 => 4 + Int(frames.load_be16(2))
     127 => 10 + Int(frames.load_be64(2))
@@ -41,6 +88,8 @@ pub fn first_frame_size(frames: [u8]) -> Size {
 }
 
 fn put_frame(edit queue: ByteQueue, first: u8, payload: [u8]) {
+  claim queue.pending() == old queue.pending() + framed(first, payload)
+
   match header_size(payload.size) {
     2 => queue.add([first, u8(payload.size)])
     4 => {

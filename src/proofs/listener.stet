@@ -1,0 +1,146 @@
+part of listener
+
+proof fn first_frame_is_final(bytes: [u8], more: [u8]) {
+  require first_frame(bytes) is not none
+  claim first_frame(bytes + more) == first_frame(bytes)
+
+  unfold first_frame(bytes)
+  unfold first_frame(bytes + more)
+  if bytes[1] == 126 { prove (bytes + more)[2..4] == bytes[2..4] }
+  if bytes[1] == 127 { prove (bytes + more)[2..10] == bytes[2..10] }
+}
+
+pub proof fn hearing_goes_on(heard: Heard, bytes: [u8], more: [u8]) {
+  decreases bytes.size
+  claim if heard.hear(bytes) is some(next) { heard.hear(bytes + more) == next.hear(more) }
+
+  unfold heard.hear(bytes)
+  if bytes.size == 0 { prove bytes + more == more }
+  if first_frame(bytes) is some(frame)
+      and heard.with_frame(frame.first, frame.payload) is some(next) {
+    first_frame_is_final(bytes, more)
+    unfold heard.hear(bytes + more)
+    prove (bytes + more)[frame.size..] == bytes[frame.size..] + more
+    hearing_goes_on(next, bytes[frame.size..], more)
+  }
+}
+
+pub proof fn ordinary_frames_join(bytes: [u8], more: [u8]) {
+  require is_ordinary(bytes), is_ordinary(more)
+  decreases bytes.size
+  claim is_ordinary(bytes + more)
+
+  unfold is_ordinary(bytes)
+  if bytes.size == 0 { prove bytes + more == more }
+  if first_frame(bytes) is some(frame) {
+    first_frame_is_final(bytes, more)
+    unfold is_ordinary(bytes + more)
+    prove (bytes + more)[frame.size..] == bytes[frame.size..] + more
+    ordinary_frames_join(bytes[frame.size..], more)
+  }
+}
+
+pub proof fn both_parts_are_heard(heard: Heard, front: [u8], back: [u8]) {
+  require heard.comes_of(front, back)
+  claim Heard {}.hear(front + back) == some(heard)
+
+  unfold heard.comes_of(front, back)
+  hearing_goes_on(Heard {}, front, back)
+}
+
+pub proof fn back_grows(heard: Heard, front: [u8], back: [u8], more: [u8], next: Heard) {
+  require heard.comes_of(front, back), is_ordinary(more), heard.hear(more) == some(next)
+  claim next.comes_of(front, back + more)
+  claim if back.size == 0 { next.comes_of(front + more, back) }
+
+  unfold heard.comes_of(front, back)
+  unfold next.comes_of(front, back + more)
+  unfold next.comes_of(front + more, back)
+  ordinary_frames_join(back, more)
+  hearing_goes_on(Heard {}, front, more)
+  if Heard {}.hear(front) is some(so_far) { hearing_goes_on(so_far, back, more) }
+}
+
+pub proof fn frame_moves_to_front(heard: Heard, front: [u8], back: [u8]) {
+  require heard.comes_of(front, back), back.size > 0
+  claim first_frame(back) is some(frame)
+    and heard.comes_of(front + back[..frame.size], back[frame.size..])
+
+  unfold heard.comes_of(front, back)
+  unfold is_ordinary(back)
+  if first_frame(back) is some(frame) and Heard {}.hear(front) is some(so_far) {
+    moved = back[..frame.size]
+    prove first_frame(moved) is not none by {
+      unfold first_frame(back)
+      unfold first_frame(moved)
+    }
+
+    first_frame_is_final(moved, back[frame.size..])
+    prove moved + back[frame.size..] == back
+    unfold so_far.hear(back)
+    unfold so_far.hear(moved) 2
+    hearing_goes_on(Heard {}, front, moved)
+    unfold heard.comes_of(front + moved, back[frame.size..])
+  }
+}
+
+// `urgent` is a ping or a pong. It can go ahead of a closing frame, but not after one.
+pub proof fn front_grows(heard: Heard, front: [u8], back: [u8], urgent: [u8]) {
+  require heard.comes_of(front, back), heard.closing.size == 0 or back.size > 0
+  require 2 <= urgent.size <= 127, urgent[0] is 0x89 | 0x8a, urgent[1] == urgent.size - 2
+
+  spec all = heard.pings_and_pongs + urgent
+  claim Heard { ..heard, pings_and_pongs: all }.comes_of(front + urgent, back)
+
+  unfold heard.comes_of(front, back)
+  unfold Heard { ..heard, pings_and_pongs: all }.comes_of(front + urgent, back)
+  hearing_goes_on(Heard {}, front, urgent)
+  if Heard {}.hear(front) is some(so_far) {
+    ordinary_frames_ignore_pings(so_far, back, all)
+    prove so_far.closing.size == 0 by { unfold so_far.hear(back) }
+    prove first_frame(urgent) == Frame { first: urgent[0], payload: urgent[2..], size: urgent.size }
+    prove [urgent[0], urgent[1]] + urgent[2..] == urgent
+    prove so_far.hear(urgent) == Heard { ..so_far, pings_and_pongs: all } by {
+      unfold so_far.hear(urgent) 2
+    }
+  }
+}
+
+proof fn ordinary_frames_ignore_pings(heard: Heard, bytes: [u8], others: [u8]) {
+  require is_ordinary(bytes)
+  decreases bytes.size
+  claim if heard.hear(bytes) is some(last) {
+    last.pings_and_pongs == heard.pings_and_pongs
+      and Heard { ..heard, pings_and_pongs: others }.hear(bytes)
+        == Heard { ..last, pings_and_pongs: others }
+  }
+
+  unfold is_ordinary(bytes)
+  unfold heard.hear(bytes)
+  unfold Heard { ..heard, pings_and_pongs: others }.hear(bytes)
+  if first_frame(bytes) is some(frame)
+      and heard.with_frame(frame.first, frame.payload) is some(next) {
+    ordinary_frames_ignore_pings(next, bytes[frame.size..], others)
+  }
+}
+
+// If nothing of a message was heard, then the bytes are just the control frames that were.
+pub proof fn only_control_frames(heard: Heard, bytes: [u8]) {
+  decreases bytes.size
+  claim if heard.hear(bytes) is some(last) and last.messages.size == 0 and last.kind is none {
+    heard.messages.size == 0
+      and heard.kind is none
+      and last.pings_and_pongs + last.closing == heard.pings_and_pongs + heard.closing + bytes
+  }
+
+  unfold heard.hear(bytes)
+  if first_frame(bytes) is some(frame)
+      and heard.with_frame(frame.first, frame.payload) is some(next) {
+    only_control_frames(next, bytes[frame.size..])
+    if frame.first is 0x88..=0x8a {
+      whole = [frame.first, u8(frame.payload.size)] + frame.payload
+      prove bytes == whole + bytes[frame.size..] by { unfold first_frame(bytes) }
+      prove next.pings_and_pongs + next.closing == heard.pings_and_pongs + heard.closing + whole
+    }
+  }
+}

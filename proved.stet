@@ -1,6 +1,8 @@
 // Claims about a daemon's use of the library. A function can't make a claim about the callback that
 // it's given, so these are on callers, which pass the real `push` a callback of their own.
 
+import ./src/listener { Heard }
+import ./src/outbox
 import ./src/rfc
 import ./wsassembler { Assembler, Kind, Status }
 
@@ -13,6 +15,9 @@ pub fn push_once(edit assembler: Assembler, bytes: [u8]) {
   claim before on_message {
     Assembler.answer_close never called and Assembler.end never called
   }
+
+  claim assembler.outbox.only_replied_since(old assembler.outbox)
+  claim if assembler.status() is :closing { old assembler.status() is :closing }
 
   // A push always ends, if the callback does.
   claim terminates
@@ -28,7 +33,9 @@ pub fn push_once(edit assembler: Assembler, bytes: [u8]) {
   claim if old assembler.is_settled() {
     assembler.is_settled()
       and assembler.reader() == expected.reader
-      and assembler.output() == old assembler.output() + expected.replies
+      and assembler.outbox.added.pings_and_pongs
+        == old assembler.outbox.added.pings_and_pongs + expected.pongs
+      and assembler.outbox.added.closing == old assembler.outbox.added.closing + expected.closing
       and on_message.calls.size == expected.messages.size
   }
 
@@ -40,7 +47,8 @@ pub type Call = push(List<u8>) | drain(Size)
 // `replies` has those that were sent, and then those still waiting.
 pub data Ending { replies: List<u8>, status: Status, close_reason: List<u8> }
 
-// Runs a whole connection, with pushes and drains of any sizes in any order.
+// Runs a whole connection for a daemon that sends nothing itself, with pushes and drains of any
+// sizes in any order.
 pub fn serve(limit: Size, calls: [Call]) -> Ending {
   // No limit, push or drain is turned away. `must not panic` would let an export `require` more of
   // its caller, and the claims below say nothing about a call that doesn't return.
@@ -54,7 +62,7 @@ pub fn serve(limit: Size, calls: [Call]) -> Ending {
     expected.messages.get(on_message.calls.size) == rfc.Message { kind, payload }
   }
 
-  claim result.replies == expected.replies
+  claim result.replies == expected.pongs + expected.closing
   claim result.status == expected.reader.status
     and result.close_reason == expected.reader.close_reason
 
@@ -63,7 +71,10 @@ pub fn serve(limit: Size, calls: [Call]) -> Ending {
     spec rest = assembler.reader().read(stream(calls[at..]))
 
     invariant assembler.is_settled() and expected.reader == rest.reader
-    invariant expected.replies == sent + assembler.output() + rest.replies
+    invariant expected.pongs == assembler.outbox.added.pings_and_pongs + rest.pongs
+    invariant expected.closing == assembler.outbox.added.closing + rest.closing
+    invariant sent == assembler.outbox.drained and assembler.outbox.added.messages.size == 0
+    invariant not assembler.outbox.has_backlog() and assembler.status() is not :closing
     invariant on_message.calls.size <= expected.messages.size
       and expected.messages[on_message.calls.size..] == rest.messages
 
@@ -76,11 +87,11 @@ pub fn serve(limit: Size, calls: [Call]) -> Ending {
         // Without these steps, the search takes a minute.
         spec now = assembler.reader().read(bytes)
         spec later = now.reader.read(stream(calls[at + 1..]))
-        spec waiting = assembler.output()
-        prove expected.replies == sent + (waiting + now.replies) + later.replies
+        spec added = assembler.outbox.added
+        prove expected.pongs == (added.pings_and_pongs + now.pongs) + later.pongs
+        prove expected.closing == (added.closing + now.closing) + later.closing
         push_once(edit assembler, bytes)
-        prove assembler.reader() == now.reader and assembler.output() == waiting + now.replies
-        prove expected.replies == sent + assembler.output() + later.replies
+        prove assembler.reader() == now.reader
       }
       :drain(most) => {
         prove stream(calls[at..]) == stream(calls[at + 1..])
@@ -90,19 +101,32 @@ pub fn serve(limit: Size, calls: [Call]) -> Ending {
   }
 
   proof rfc.nothing_follows_the_end(assembler.reader(), stream(calls[calls.size..]))
-  prove assembler.reader() == expected.reader and sent + assembler.output() == expected.replies
-  Ending {
-    replies: sent + assembler.output(),
-    status: assembler.status(),
-    close_reason: assembler.close_reason(),
-  }
+  prove assembler.reader() == expected.reader
+  prove expected.pongs == assembler.outbox.added.pings_and_pongs
+  prove expected.closing == assembler.outbox.added.closing
+  replies = all_replies(assembler, sent)
+  prove replies == expected.pongs + expected.closing
+  Ending { replies, status: assembler.status(), close_reason: assembler.close_reason() }
+}
+
+// A daemon that has sent nothing is lent all its replies at once.
+fn all_replies(assembler: Assembler, sent: [u8]) -> List<u8> {
+  spec added = assembler.outbox.added
+
+  proved require sent == assembler.outbox.drained
+  proved require added.messages.size == 0 and not assembler.outbox.has_backlog()
+  claim result == added.pings_and_pongs + added.closing
+
+  proof outbox.last_stretch_completes_it(assembler.outbox)
+  proof listener.only_control_frames(Heard {}, sent + assembler.output())
+  sent + assembler.output()
 }
 
 // Sends as much of the output as a socket with room for `most` bytes takes.
 fn drain(edit assembler: Assembler, most: Size, edit sent: List<u8>) {
-  claim sent + assembler.output() == old sent + old assembler.output()
-  claim assembler.reader() == old assembler.reader()
-    and assembler.is_settled() == old assembler.is_settled()
+  claim if old sent == old assembler.outbox.drained { sent == assembler.outbox.drained }
+  claim if assembler.status() is not :closing { assembler.reader() == old assembler.reader() }
+  claim assembler.is_settled() == old assembler.is_settled()
 
   count = min(most, assembler.output().size)
   sent.extend(assembler.output()[..count])

@@ -7,6 +7,7 @@ must not panic
 
 import ./src/closing
 import ./src/frame { Opcode }
+import ./src/listener { Heard }
 import ./src/mask
 import ./src/message { Draft }
 import ./src/outbox { Outbox }
@@ -70,7 +71,7 @@ pub type Assembler {
   control: List<u8> = [],
   // The payload of the daemon's latest ping, until it's answered.
   unanswered_ping: List<u8>? = none,
-  outbox: Outbox = Outbox(),
+  internal readonly outbox: Outbox = Outbox(),
 }
   // There's always room for the rest of the frame that's arriving.
   claim @message.bytes.size <= @max_message_size
@@ -81,27 +82,33 @@ pub type Assembler {
       @message.kind is not none and incoming.remaining <= @max_message_size - @message.bytes.size
     }
   }
+  // A closing frame has been queued just if the status isn't open.
+  claim @outbox.is_closed == (@state is not :open)
   // `stet prove` proves this in each method, though even a release's header lists it as not proved.
   claim every method { @max_message_size == old @max_message_size }
 
 // The reader in src/rfc.stet that this assembler stands for.
 internal spec fn Assembler.reader(self) -> rfc.Reader {
   opaque
-  if @state is not :open {
+  if not @is_reading() {
     return rfc.Reader {
       limit: @max_message_size,
       status: @state,
       close_reason: if @state is :closed(_) and @control.size > 2 { @control[2..] } else { [] },
+      unanswered_ping: @unanswered_ping,
     }
   }
 
   rfc.Reader {
     limit: @max_message_size,
+    status: @state,
     partial_header: @partial_header,
     frame: if @incoming is some(incoming) { incoming.meaning() } else { none },
     kind: @message.kind,
     message: @message.bytes,
     control: @control,
+    unanswered_ping: @unanswered_ping,
+    is_sealed: @outbox.is_sealed(),
   }
 }
 
@@ -119,9 +126,15 @@ internal spec fn Assembler.is_settled(self) -> Bool {
   if @incoming is some(incoming) { incoming.remaining > 0 } else { true }
 }
 
-// What pushing the bytes should lead to, with the replies that are already waiting.
+// That reader, with all the control frames that have been queued.
+internal spec fn Assembler.so_far(self) -> rfc.Outcome {
+  added = @outbox.added
+  rfc.Outcome { reader: @reader(), pongs: added.pings_and_pongs, closing: added.closing }
+}
+
+// What pushing the bytes should add to that.
 spec fn Assembler.forecast(self, bytes: [u8]) -> rfc.Outcome {
-  rfc.Outcome { reader: @reader(), replies: @output() }.then(@reader().read(bytes))
+  @so_far().then(@reader().read(bytes))
 }
 
 // Makes an assembler that refuses any message of more than `max_message_size` bytes.
@@ -140,6 +153,9 @@ export fn Assembler.with_settings(
   fragment_size: FragmentSize,
   send_limit: Size,
 ) -> Assembler {
+  claim result.fragment_size == fragment_size and result.send_limit == send_limit
+  claim result.reader() == rfc.Reader { limit: max_message_size } and result.is_settled()
+
   Assembler { max_message_size, fragment_size, send_limit }
 }
 
@@ -166,15 +182,19 @@ export fn Assembler.close_reason(self) -> [u8] {
 // mustn't use this assembler.
 export fn Assembler.push(edit self, bytes: [u8], on_message: fn(Kind, [u8])) -> Status {
   claim result == @state
+  claim if result is :closing { old @state is :closing }
   claim if not old @is_reading() { identical(self, old self) and deliver never called }
-  claim @output().starts_with(old @output())
+  claim @outbox.only_replied_since(old @outbox)
 
   // Nothing is delivered once a closing frame has been read, even from the same bytes.
   claim before deliver {
     Assembler.answer_close never called and Assembler.end never called
   }
 
-  claim if Assembler.answer_close called { result is not :open }
+  claim if Assembler.answer_close called { result is :closed(_) | :refused(_) }
+
+  // Nor is anything delivered once the daemon has closed.
+  claim if old @state is not :open { result is not :open and deliver never called }
 
   // Nothing oversized is delivered, and nor is invalid text.
   claim before deliver(kind, payload, _) {
@@ -187,7 +207,8 @@ export fn Assembler.push(edit self, bytes: [u8], on_message: fn(Kind, [u8])) -> 
   claim if old @is_settled() {
     @is_settled()
       and @reader() == expected.reader
-      and @output() == old @output() + expected.replies
+      and @outbox.added.pings_and_pongs == old @outbox.added.pings_and_pongs + expected.pongs
+      and @outbox.added.closing == old @outbox.added.closing + expected.closing
       and deliver.calls.size == expected.messages.size
   }
 
@@ -202,7 +223,10 @@ export fn Assembler.push(edit self, bytes: [u8], on_message: fn(Kind, [u8])) -> 
   while at < bytes.size and @is_reading() {
     decreases (bytes.size - at, if @incoming is none { 0 } else { 1 })
     invariant at <= bytes.size and (@is_settled() or not old @is_settled())
-    invariant if @state is :open {
+    invariant @outbox.only_replied_since(old @outbox)
+    invariant if old @state is not :open { @state is not :open and deliver never called }
+    invariant if @state is :closing { old @state is :closing }
+    invariant if @is_reading() {
       Assembler.answer_close never called and Assembler.end never called
     }
 
@@ -213,16 +237,14 @@ export fn Assembler.push(edit self, bytes: [u8], on_message: fn(Kind, [u8])) -> 
     spec rest = @forecast(bytes[at..])
     at += @advance(bytes[at..], on_message) catch violation {
       @end(:refused(violation), violation.close_code)
-      prove if old @is_settled() {
-        rest == rfc.Outcome { reader: @reader(), replies: @output() }
-      }
+      prove if old @is_settled() { rest == @so_far() }
 
       return @state
     }
   }
 
   proof rfc.nothing_follows_the_end(@reader(), bytes[at..])
-  prove @forecast(bytes[at..]) == rfc.Outcome { reader: @reader(), replies: @output() }
+  prove @forecast(bytes[at..]) == @so_far()
   @state
 }
 
@@ -281,14 +303,27 @@ export fn Assembler.waiting_size(self) -> Size { @outbox.waiting_size() }
 
 // Returns the next stretch of the bytes that wait for the socket, which is only empty if none do.
 // It's only lent until the assembler is next changed.
-export fn Assembler.output(self) -> [u8] { @outbox.stretch() }
+export fn Assembler.output(self) -> [u8] {
+  claim result.size <= @waiting_size() and (result.size > 0 or @waiting_size() == 0)
+  claim if not @outbox.has_backlog() { result.size == @waiting_size() }
+
+  @outbox.stretch()
+}
 
 // Drops the first `count` bytes of that stretch, once the socket has taken them. Call it before
 // anything else changes the assembler, since a ping or a pong may be put ahead of them.
 export fn Assembler.consume_output(edit self, count: Size) {
   require count <= @output().size, "more output was consumed than was lent"
-  claim @output() == (old @output())[count..]
-  claim @reader() == old @reader() and @is_settled() == old @is_settled()
+  claim @outbox.drained == old @outbox.drained + (old @output())[..count]
+  claim @outbox.added == old @outbox.added and @waiting_size() == old @waiting_size() - count
+  claim if not old @outbox.has_backlog() {
+    not @outbox.has_backlog() and @output() == (old @output())[count..]
+  }
+
+  claim @reader()
+    == rfc.Reader { ..old @reader(), is_sealed: @state is :closing and @outbox.is_sealed() }
+  claim if @state is not :closing { @reader() == old @reader() }
+  claim @is_settled() == old @is_settled()
 
   @outbox.consume(count)
 }
@@ -311,8 +346,9 @@ fn Assembler.advance(edit self, bytes: [u8], on_message: fn(Kind, [u8])) -> Size
   }
 
   claim if old @is_settled() and fails violation {
-    (old @reader()).read(bytes) == rfc.refusal(@max_message_size, violation)
-      and @output() == old @output()
+    (old @reader()).read(bytes) == @reader().refusal(violation)
+      and @is_reading()
+      and identical(@outbox, old @outbox)
       and deliver never called
   }
 
@@ -330,11 +366,13 @@ fn Assembler.advance(edit self, bytes: [u8], on_message: fn(Kind, [u8])) -> Size
     Assembler.answer_close never called and Assembler.end never called
   }
 
-  claim if succeeds and @state is :open {
+  claim if old @state is not :open { @state is not :open and deliver never called }
+  claim if @state is :closing { old @state is :closing }
+  claim if succeeds and @is_reading() {
     Assembler.answer_close never called and Assembler.end never called
   }
 
-  claim @output().starts_with(old @output())
+  claim @outbox.only_replied_since(old @outbox)
 
   proof if @is_settled() { rfc.first_part_is_one_step(@reader(), bytes) }
   used = match @incoming {
@@ -464,18 +502,21 @@ fn Assembler.finish_frame(edit self, incoming: Incoming, on_message: fn(Kind, [u
   claim if (old @reader()).finish_any_frame() returns done {
     succeeds
       and @reader() == done.reader
-      and @output() == old @output() + done.replies
+      and @outbox.added.pings_and_pongs == old @outbox.added.pings_and_pongs + done.pongs
+      and @outbox.added.closing == old @outbox.added.closing + done.closing
       and deliver.calls.size == done.messages.size
   }
 
   claim if (old @reader()).finish_any_frame() fails violation {
-    fails found and found == violation and @output() == old @output() and deliver never called
+    fails found and found == violation and identical(@outbox, old @outbox) and deliver never called
   }
 
   // A ping is answered with the same bytes, and leaves the message alone.
   claim if incoming.opcode is :ping {
     succeeds
-      and @output() == old @output() + [0x8a, u8(old @control.size)] + old @control
+      and (old @outbox.is_sealed()
+        or @outbox.added.pings_and_pongs
+          == old @outbox.added.pings_and_pongs + ([0x8a, u8(old @control.size)] + old @control))
       and identical(@message, old @message)
       and @state == old @state
   }
@@ -510,9 +551,10 @@ fn Assembler.answer_close(edit self) fails Violation {
 
 // Drops any unfinished message, and queues the closing frame unless the daemon has.
 fn Assembler.end(edit self, status: Status, code: u16) {
+  proved require status is :closed(_) | :refused(_)
+  claim @outbox.only_replied_since(old @outbox)
   claim if status is :refused(violation) and code == violation.close_code {
-    refusal = rfc.refusal(@max_message_size, violation)
-    @reader() == refusal.reader and @output() == old @output() + refusal.replies
+    @so_far() == (old @so_far()).then((old @reader()).refusal(violation))
   }
 
   if @state is :open {

@@ -40,12 +40,22 @@ spec fn Outbox.back(self) -> [u8] { @ordinary.pending()[@unfinished..] }
 
 pub spec fn Outbox.has_backlog(self) -> Bool { not @ordinary.is_empty() }
 
+// True if nothing was drained and no message added. With no backlog, the one stretch has only
+// grown.
+pub spec fn Outbox.only_replied_since(self, earlier: Outbox) -> Bool {
+  @drained == earlier.drained
+    and @added.messages == earlier.added.messages
+    and (earlier.has_backlog() or not @has_backlog() and @stretch().starts_with(earlier.stretch()))
+}
+
 pub fn Outbox.new() -> Outbox { Outbox {} }
 
 pub fn Outbox.waiting_size(self) -> Size { @urgent.pending().size + @ordinary.pending().size }
 
 // As many of the next bytes to leave as lie together.
 pub fn Outbox.stretch(self) -> [u8] {
+  claim never panics
+
   if @is_urgent_next() { return @urgent.pending() }
   if @urgent.is_empty() { @ordinary.pending() } else { @ordinary.pending()[..@unfinished] }
 }

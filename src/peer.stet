@@ -27,7 +27,9 @@ pub proof fn all_that_is_sent_arrives(limit: Size, sent: Conversation) {
   require sent.is_valid(limit)
 
   spec outcome = Reader { limit }.read(sent.wire())
-  claim outcome.messages == sent.messages() and outcome.replies == sent.pongs()
+  claim outcome.messages == sent.messages()
+    and outcome.pongs == sent.pongs()
+    and outcome.closing.size == 0
   claim outcome.reader.status is :open
 
   conversation_is_read(limit, sent)
@@ -47,7 +49,7 @@ pub proof fn oversized_message_is_refused(
     sent.wire() + (declaration(is_final, sent.unfinished.next_opcode(), size) + rest)
   )
   claim outcome.reader.status is :refused(:too_big) and outcome.messages == sent.messages()
-  claim outcome.replies == sent.pongs() + [0x88, 2, 0x03, 0xf1]
+  claim outcome.pongs == sent.pongs() and outcome.closing == [0x88, 2, 0x03, 0xf1]
 
   conversation_is_read(limit, sent)
   opcode = sent.unfinished.next_opcode()
@@ -69,7 +71,7 @@ pub proof fn any_other_header_is_refused(limit: Size, sent: Conversation, bytes:
 
   spec outcome = Reader { limit }.read(sent.wire() + bytes)
   claim outcome.reader.status is :refused(_) and outcome.messages == sent.messages()
-  claim outcome.replies == sent.pongs() + [0x88, 2, 0x03, 0xea]
+  claim outcome.pongs == sent.pongs() and outcome.closing == [0x88, 2, 0x03, 0xea]
 
   conversation_is_read(limit, sent)
   rfc.cuts_do_not_matter(Reader { limit }, sent.wire(), bytes)
@@ -95,7 +97,7 @@ pub proof fn invalid_text_is_refused(
   spec bytes = frame_start(is_final, sent.unfinished.next_opcode(), size, start)
   spec outcome = Reader { limit }.read(sent.wire() + bytes)
   claim outcome.reader.status is :refused(:invalid_utf8) and outcome.messages == sent.messages()
-  claim outcome.replies == sent.pongs() + [0x88, 2, 0x03, 0xef]
+  claim outcome.pongs == sent.pongs() and outcome.closing == [0x88, 2, 0x03, 0xef]
 
   conversation_is_read(limit, sent)
   rfc.cuts_do_not_matter(Reader { limit }, sent.wire(), bytes)
@@ -111,7 +113,8 @@ pub proof fn closing_frame_is_the_end(limit: Size, sent: Conversation, close: Pa
   claim outcome.reader.status is not :open and outcome.messages == sent.messages()
   claim if rfc.close_code(close.bytes) returns code {
     outcome.reader.status == :closed(code)
-      and outcome.replies == sent.pongs() + reply(0x88, close.bytes[..min(2, close.bytes.size)])
+      and outcome.pongs == sent.pongs()
+      and outcome.closing == reply(0x88, close.bytes[..min(2, close.bytes.size)])
   }
 
   // The daemon is told just the code and the reason that were sent, and any other payload is
@@ -125,7 +128,8 @@ pub proof fn closing_frame_is_the_end(limit: Size, sent: Conversation, close: Pa
   // The peer is told 1007 if only its reason was at fault, and otherwise 1002.
   spec has_good_code = close.bytes.size >= 2 and farewell(close.bytes[..2]) is not none
   claim if farewell(close.bytes) is none {
-    outcome.replies == sent.pongs() + [0x88, 2, 0x03, if has_good_code { 0xef } else { 0xea }]
+    outcome.pongs == sent.pongs()
+      and outcome.closing == [0x88, 2, 0x03, if has_good_code { 0xef } else { 0xea }]
   }
 
   conversation_is_read(limit, sent)

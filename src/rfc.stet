@@ -19,7 +19,13 @@ pub spec data Reader {
   // The payload of the latest control frame.
   control: [u8] = [],
   close_reason: [u8] = [],
+  // The payload of the daemon's latest ping, until it's answered.
+  unanswered_ping: [u8]? = none,
+  // True if the status is closing, and some of the closing frame has been drained.
+  is_sealed: Bool = false,
 }
+
+pub spec fn Reader.is_reading(self) -> Bool { @status is :open | :closing }
 
 // A frame whose payload is arriving. `key[0]` goes with its next byte.
 pub spec data Frame { opcode: u8, is_final: Bool, remaining: Int, key: [u8; 4] }
@@ -28,14 +34,20 @@ pub spec data Header { frame: Frame, size: Int }
 
 pub spec data Message { kind: Kind, payload: [u8] }
 
-// What some bytes lead to.
-pub spec data Outcome { reader: Reader, messages: [Message] = [], replies: [u8] = [] }
+// What some bytes lead to. `pongs` and `closing` are the frames that are sent in reply.
+pub spec data Outcome {
+  reader: Reader,
+  messages: [Message] = [],
+  pongs: [u8] = [],
+  closing: [u8] = [],
+}
 
 pub spec fn Outcome.then(self, next: Outcome) -> Outcome {
   Outcome {
     reader: next.reader,
     messages: @messages + next.messages,
-    replies: @replies + next.replies,
+    pongs: @pongs + next.pongs,
+    closing: @closing + next.closing,
   }
 }
 
@@ -58,8 +70,8 @@ pub spec fn Reader.read(self, bytes: [u8]) -> Outcome {
 
 // `read` gives this one byte. proofs/rfc.stet shows when several can be taken at once.
 pub spec fn Reader.step(self, bytes: [u8]) -> Outcome {
-  if @status is not :open { return Outcome { reader: self } }
-  @with_bytes(bytes).finish_any_frame() catch violation { refusal(@limit, violation) }
+  if not @is_reading() { return Outcome { reader: self } }
+  @with_bytes(bytes).finish_any_frame() catch violation { @refusal(violation) }
 }
 
 pub spec fn Reader.with_bytes(self, bytes: [u8]) -> Reader fails Violation {
@@ -113,8 +125,12 @@ pub spec fn Reader.finish_any_frame(self) -> Outcome fails Violation {
   if frame.remaining != 0 { return Outcome { reader: self } }
   between = Reader { ..self, frame: none }
   match frame.opcode {
-    8 => closure(@limit, @control)
-    9 => Outcome { reader: between, replies: [0x8a, u8.wrap(@control.size)] + @control }
+    8 => @closure(@control)
+    9 if @is_sealed => Outcome { reader: between }
+    9 => Outcome { reader: between, pongs: [0x8a, u8.wrap(@control.size)] + @control }
+    10 if @unanswered_ping == some(@control) => Outcome {
+      reader: Reader { ..between, unanswered_ping: none },
+    }
     10 => Outcome { reader: between }
     else => if frame.is_final { between.finish_message() } else { Outcome { reader: between } }
   }
@@ -125,32 +141,31 @@ pub spec fn Reader.finish_message(self) -> Outcome fails Violation {
   if kind is :text and not is_utf8(@message) { fail :invalid_utf8 }
   Outcome {
     reader: Reader { ..self, kind: none, message: [] },
-    messages: [Message { kind, payload: @message }],
+    messages: if @status is :open { [Message { kind, payload: @message }] } else { [] },
   }
 }
 
-pub spec fn closure(limit: Int, payload: [u8]) -> Outcome fails Violation {
+pub spec fn Reader.closure(self, payload: [u8]) -> Outcome fails Violation {
   status = Status.closed(close_code(payload))
-  if payload.size == 0 {
-    return Outcome { reader: Reader { limit, status }, replies: [0x88, 0] }
-  }
-
-  Outcome {
-    reader: Reader { limit, status, close_reason: payload[2..] },
-    replies: [0x88, 2, payload[0], payload[1]],
-  }
+  if payload.size == 0 { return @ending(status, [], [0x88, 0]) }
+  @ending(status, payload[2..], [0x88, 2, payload[0], payload[1]])
 }
 
-pub spec fn refusal(limit: Int, violation: Violation) -> Outcome {
+pub spec fn Reader.refusal(self, violation: Violation) -> Outcome {
   code = match violation {
     :too_big => 1009
     :invalid_utf8 => 1007
     else => 1002
   }
 
+  @ending(:refused(violation), [], [0x88, 2, u8(code / 256), u8(code % 256)])
+}
+
+// There's no reply if the daemon closed first.
+spec fn Reader.ending(self, status: Status, close_reason: [u8], reply: [u8]) -> Outcome {
   Outcome {
-    reader: Reader { limit, status: :refused(violation) },
-    replies: [0x88, 2, u8(code / 256), u8(code % 256)],
+    reader: Reader { limit: @limit, status, close_reason, unanswered_ping: @unanswered_ping },
+    closing: if @status is :open { reply } else { [] },
   }
 }
 

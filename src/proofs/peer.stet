@@ -2,6 +2,8 @@ part of peer
 
 spec fn is_between_frames(reader: Reader) -> Bool {
   reader.status is :open
+    and reader.unanswered_ping is none
+    and not reader.is_sealed
     and reader.frame is none
     and reader.partial_header.size == 0
     and 0 <= reader.limit < 1 << 63
@@ -59,8 +61,7 @@ proof fn long_declaration_is_refused(
 ) {
   require is_between_frames(reader), expects(reader, opcode), 0 <= size < 1 << 63
   require reader.message.size + size > reader.limit
-  claim reader.read(declaration(is_final, opcode, size) + rest)
-    == rfc.refusal(reader.limit, :too_big)
+  claim reader.read(declaration(is_final, opcode, size) + rest) == reader.refusal(:too_big)
 
   declaration_is_read(reader, is_final, opcode, size, rest)
   rfc.one_part_is_one_step(reader, declaration(is_final, opcode, size) + rest)
@@ -71,7 +72,7 @@ proof fn other_header_is_refused(reader: Reader, limit: Int, opening: Opening, b
 
   spec outcome = reader.read(bytes)
   claim outcome.reader.status is :refused(_) and outcome.messages.size == 0
-  claim outcome.replies == [0x88, 2, 0x03, 0xea]
+  claim outcome.pongs.size == 0 and outcome.closing == [0x88, 2, 0x03, 0xea]
 
   // If the reader let these fields by, then writing them out again would give the same bytes.
   (is_final, opcode) = (bytes[0] >= 128, bytes[0] % 16)
@@ -136,13 +137,11 @@ proof fn control_frame_is_read(reader: Reader, opcode: u8, payload: Payload) {
   require is_between_frames(reader), opcode is 8..=10, payload.bytes.size <= 125
   claim reader.read(frame(true, opcode, payload))
     == if opcode == 8 {
-      rfc.closure(reader.limit, payload.bytes) catch violation {
-        rfc.refusal(reader.limit, violation)
-      }
+      reader.closure(payload.bytes) catch violation { reader.refusal(violation) }
     } else {
       Outcome {
         reader: Reader { ..reader, control: payload.bytes },
-        replies: if opcode == 9 { reply(0x8a, payload.bytes) } else { [] },
+        pongs: if opcode == 9 { reply(0x8a, payload.bytes) } else { [] },
       }
     }
 
@@ -198,8 +197,7 @@ proof fn invalid_fragment_is_refused(
   require not utf8.can_become_text(text)
     or is_final and start.bytes.size == size and not is_utf8(text)
 
-  claim reader.read(frame_start(is_final, opcode, size, start))
-    == rfc.refusal(reader.limit, :invalid_utf8)
+  claim reader.read(frame_start(is_final, opcode, size, start)) == reader.refusal(:invalid_utf8)
 
   frame_is_two_steps(reader, is_final, opcode, size, start)
   masking_twice_undoes_it(start.bytes, start.key)
@@ -213,7 +211,8 @@ proof fn opening_is_read(reader: Reader, limit: Int, opening: Opening) {
   spec outcome = reader.read(opening.wire())
   claim holds(outcome.reader, limit, opening)
     and outcome.messages.size == 0
-    and outcome.replies == opening.pongs()
+    and outcome.pongs == opening.pongs()
+    and outcome.closing.size == 0
 
   if opening.parts.size == 0 { return }
 
@@ -239,7 +238,8 @@ proof fn message_is_read(reader: Reader, limit: Int, whole: Whole) {
   spec outcome = reader.read(whole.wire())
   claim is_idle(outcome.reader, limit)
     and outcome.messages == [whole.message()]
-    and outcome.replies == whole.opening.pongs()
+    and outcome.pongs == whole.opening.pongs()
+    and outcome.closing.size == 0
 
   opening = whole.opening
   if opening.kind is :text {
@@ -263,7 +263,8 @@ proof fn messages_are_read(limit: Size, wholes: [Whole]) {
   spec outcome = Reader { limit }.read(wholes.flat_map(whole => whole.wire()))
   claim is_idle(outcome.reader, limit)
     and outcome.messages == wholes.map(whole => whole.message())
-    and outcome.replies == wholes.flat_map(whole => whole.opening.pongs())
+    and outcome.pongs == wholes.flat_map(whole => whole.opening.pongs())
+    and outcome.closing.size == 0
 
   if wholes.size == 0 { return }
 
@@ -280,7 +281,8 @@ proof fn conversation_is_read(limit: Size, sent: Conversation) {
   spec outcome = Reader { limit }.read(sent.wire())
   claim holds(outcome.reader, limit, sent.unfinished)
     and outcome.messages == sent.messages()
-    and outcome.replies == sent.pongs()
+    and outcome.pongs == sent.pongs()
+    and outcome.closing.size == 0
 
   wire = sent.finished.flat_map(whole => whole.wire())
   messages_are_read(limit, sent.finished)

@@ -16,7 +16,7 @@ pub proof fn cut_anywhere(reader: Reader, bytes: [u8], at: Int) {
 }
 
 pub proof fn nothing_follows_the_end(reader: Reader, bytes: [u8]) {
-  require reader.status is not :open or bytes.size == 0
+  require not reader.is_reading() or bytes.size == 0
   claim reader.read(bytes) == Outcome { reader }
 
   if bytes.size > 0 { nothing_follows_the_end(reader, bytes[..bytes.size - 1]) }
@@ -40,13 +40,11 @@ pub proof fn first_part_is_one_step(reader: Reader, bytes: [u8]) {
   claim reader.read(taken) == reader.step(taken)
   claim reader.read(bytes)
     == reader.step(taken).then(reader.step(taken).reader.read(bytes[taken.size..]))
-  claim if reader.step(taken).reader.status is not :open {
-    reader.read(bytes) == reader.step(taken)
-  }
+  claim if not reader.step(taken).reader.is_reading() { reader.read(bytes) == reader.step(taken) }
 
   one_part_is_one_step(reader, taken)
   cut_anywhere(reader, bytes, taken.size)
-  if reader.step(taken).reader.status is not :open {
+  if not reader.step(taken).reader.is_reading() {
     nothing_follows_the_end(reader.step(taken).reader, bytes[taken.size..])
   }
 }
@@ -68,7 +66,7 @@ pub proof fn one_part_is_one_step(reader: Reader, bytes: [u8]) {
   claim reader.read(bytes) == reader.step(bytes)
 
   (start, last) = (bytes[..bytes.size - 1], [bytes[bytes.size - 1]])
-  if start.size == 0 or reader.status is not :open {
+  if start.size == 0 or not reader.is_reading() {
     nothing_follows_the_end(reader, start)
   } else {
     if reader.frame is some(frame) {
@@ -82,10 +80,7 @@ pub proof fn one_part_is_one_step(reader: Reader, bytes: [u8]) {
 }
 
 proof fn header_steps_join(reader: Reader, bytes: [u8], more: [u8]) {
-  require reader.status is :open,
-    reader.frame is none,
-    more.size > 0,
-    reader.is_one_part(bytes + more)
+  require reader.is_reading(), reader.frame is none, more.size > 0, reader.is_one_part(bytes + more)
   claim reader.is_one_part(bytes)
   claim reader.step(bytes + more) == reader.step(bytes).then(reader.step(bytes).reader.step(more))
 
@@ -116,7 +111,7 @@ pub proof fn header_is_final(bytes: [u8], more: [u8], is_mid_message: Bool, room
 }
 
 proof fn payload_steps_join(reader: Reader, frame: Frame, bytes: [u8], more: [u8]) {
-  require reader.status is :open,
+  require reader.is_reading(),
     reader.frame == some(frame),
     more.size > 0,
     bytes.size + more.size <= frame.remaining

@@ -4,7 +4,7 @@
 import ./src/listener { Heard }
 import ./src/outbox
 import ./src/rfc
-import ./wsassembler { Assembler, Kind, Status }
+import ./wsassembler { Assembler, FragmentSize, Kind, Message, Status }
 
 // Stands for the daemon's callback.
 fn on_message(_kind: Kind, _payload: [u8]) {}
@@ -138,4 +138,62 @@ spec fn stream(calls: [Call]) -> [u8] {
   opaque
   first = calls.first() else return []
   if first is :push(bytes) { bytes + stream(calls[1..]) } else { stream(calls[1..]) }
+}
+
+pub type Act =
+  | push(List<u8>)
+  | push_until_message(List<u8>)
+  | send(Message)
+  | ping(List<u8>)
+  | close(Int, List<u8>)
+  | drain(Size)
+
+// `sent` has all the bytes that the socket was given.
+pub data Transcript { accepted: List<Message>, sent: List<u8>, status: Status }
+
+// Runs a whole connection, with any calls in any order, and then drains what's left.
+pub fn talk(limit: Size, fragment_size: FragmentSize, send_limit: Size, acts: [Act]) -> Transcript {
+  claim never panics
+  claim terminates
+
+  // The peer gets just the accepted messages. The listener takes nothing after a closing frame, so
+  // there's at most one, and it's last.
+  claim Heard {}.hear(result.sent) is some(heard)
+    and heard.messages == meanings(result.accepted)
+    and heard.kind is none
+    and (heard.closing.size > 0) == (result.status is not :open)
+
+  var assembler = Assembler.with_settings(limit, fragment_size, send_limit)
+  var accepted = List<Message>(), sent = List<u8>()
+  for act in acts {
+    invariant sent == assembler.outbox.drained
+      and meanings(accepted) == assembler.outbox.added.messages
+
+    match act {
+      :push(bytes) => push_once(edit assembler, bytes)
+      :push_until_message(bytes) => _ = assembler.push_until_message(bytes)
+      :send(message) => if assembler.send(message.kind, message.payload) is :accepted {
+        accepted.push(message)
+      }
+      :ping(payload) => _ = assembler.ping(payload)
+      :close(code, reason) => _ = assembler.close(code, reason)
+      :drain(most) => drain(edit assembler, most, edit sent)
+    }
+  }
+
+  while assembler.waiting_size() > 0 {
+    decreases assembler.waiting_size()
+    invariant sent == assembler.outbox.drained
+      and meanings(accepted) == assembler.outbox.added.messages
+
+    drain(edit assembler, assembler.waiting_size(), edit sent)
+  }
+
+  proof outbox.last_stretch_completes_it(assembler.outbox)
+  prove sent + assembler.output() == sent
+  Transcript { accepted, sent, status: assembler.status() }
+}
+
+spec fn meanings(messages: [Message]) -> [rfc.Message] {
+  messages.map(message => rfc.Message { kind: message.kind, payload: message.payload })
 }

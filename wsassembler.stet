@@ -7,7 +7,6 @@ must not panic
 
 import ./src/closing
 import ./src/frame { Opcode }
-import ./src/listener { Heard }
 import ./src/mask
 import ./src/message { Draft }
 import ./src/outbox { Outbox }
@@ -85,7 +84,11 @@ pub type Assembler {
   // A closing frame has been queued just if the status isn't open.
   claim @outbox.is_closed == (@state is not :open)
   // `stet prove` proves this in each method, though even a release's header lists it as not proved.
-  claim every method { @max_message_size == old @max_message_size }
+  claim every method {
+    @max_message_size == old @max_message_size
+      and @fragment_size == old @fragment_size
+      and @send_limit == old @send_limit
+  }
 
 // The reader in src/rfc.stet that this assembler stands for.
 internal spec fn Assembler.reader(self) -> rfc.Reader {
@@ -251,21 +254,94 @@ export fn Assembler.push(edit self, bytes: [u8], on_message: fn(Kind, [u8])) -> 
 // Like `push`, but stops after a message, so that the daemon can answer before it pushes the rest.
 // If there's no message, it has used all the bytes. The result has to be dropped.
 export fn Assembler.push_until_message(edit self, bytes: [u8]) -> Pushed {
-  var at: Size = 0, found: Message? = none
-  while at < bytes.size and @is_reading() and found is none {
-    at += @advance(bytes[at..], (kind, payload) => {
-      found = Message { kind, payload }
-    }) catch violation {
+  claim result.used <= bytes.size and (result.message is not none or result.used == bytes.size)
+  claim @outbox.only_replied_since(old @outbox)
+  claim terminates
+
+  // It hands over the plain reader's next message, and the rest of that reader's work is still to
+  // come of the bytes that it didn't use.
+  spec expected = old @forecast(bytes)
+  claim if old @is_settled() {
+    @is_settled() and goes_on_as(expected, result.message, @forecast(bytes[result.used..]))
+  }
+
+  claim if result.message is some(handed) {
+    old @state is :open
+      and handed.payload.size <= @max_message_size
+      and (handed.kind is :binary or is_utf8(handed.payload))
+  }
+
+  var at: Size = 0
+  while at < bytes.size and @is_reading() {
+    decreases (bytes.size - at, if @incoming is none { 0 } else { 1 })
+    invariant at <= bytes.size and @outbox.only_replied_since(old @outbox)
+    invariant if @state is :open { old @state is :open }
+    invariant if old @is_settled() { @is_settled() and expected == @forecast(bytes[at..]) }
+
+    (used, found) = @advance_to_message(bytes[at..]) catch violation {
       @end(:refused(violation), violation.close_code)
       break
     }
+
+    prove bytes[at..][used..] == bytes[at + used..]
+    at += used
+    if found is not none { return Pushed { used: at, message: found } }
   }
 
-  Pushed { used: if found is none { bytes.size } else { at }, message: found }
+  proof rfc.nothing_follows_the_end(@reader(), bytes[at..])
+  proof rfc.nothing_follows_the_end(@reader(), bytes[bytes.size..])
+  prove if old @is_settled() { expected == @so_far() }
+  Pushed { used: bytes.size, message: none }
+}
+
+// True if `whole` is the message, if there is one, and then `rest`.
+spec fn goes_on_as(whole: rfc.Outcome, found: Message?, rest: rfc.Outcome) -> Bool {
+  first = found else return whole == rest
+  whole.messages.first() == rfc.Message { kind: first.kind, payload: first.payload }
+    and whole.after(1) == rest
+}
+
+// Does what `advance` does, and also returns a copy of any message that it delivers.
+fn Assembler.advance_to_message(edit self, bytes: [u8]) -> (Size, Message?) fails Violation {
+  proved require bytes.size > 0 and @is_reading()
+  claim if old @is_settled() and succeeds {
+    result.0 <= bytes.size
+      and goes_on_as(old @forecast(bytes), result.1, @forecast(bytes[result.0..]))
+  }
+
+  claim if succeeds and result.1 is some(handed) {
+    old @state is :open
+      and handed.payload.size <= @max_message_size
+      and (handed.kind is :binary or is_utf8(handed.payload))
+  }
+
+  var found: Message? = none
+  used = @advance(bytes, (kind, payload) => { found = Message { kind, payload } })
+  prove deliver.calls.size == if found is none { 0 } else { 1 }
+  (used, found)
 }
 
 // Queues a copy of a message.
 export fn Assembler.send(edit self, kind: Kind, payload: [u8]) -> Verdict {
+  spec frames = wire.fragments(wire.opcode_of(kind), payload, old @fragment_size)
+  spec is_valid = kind is :binary or is_utf8(payload)
+  claim result
+    == if old @state is not :open {
+      Verdict.ended
+    } else if not is_valid {
+      Verdict.invalid
+    } else if frames.size > @send_limit {
+      Verdict.too_big
+    } else if frames.size + old @waiting_size() > @send_limit {
+      Verdict.full
+    } else {
+      Verdict.accepted
+    }
+
+  // Accepting a message never takes the waiting bytes over the send limit.
+  claim if result is :accepted { @waiting_size() <= @send_limit } else { identical(self, old self) }
+  claim @reader() == old @reader() and @is_settled() == old @is_settled()
+
   if @state is not :open { return :ended }
   if kind is :text and payload.utf8() is none { return :invalid }
   size = wire.message_size(payload, @fragment_size)
@@ -277,6 +353,15 @@ export fn Assembler.send(edit self, kind: Kind, payload: [u8]) -> Verdict {
 
 // Queues a ping of up to 125 bytes, ahead of the messages that wait.
 export fn Assembler.ping(edit self, payload: [u8]) -> Verdict {
+  claim (result is :accepted) == (old @state is :open and payload.size <= 125)
+  claim if result is :accepted {
+    @reader() == rfc.Reader { ..old @reader(), unanswered_ping: payload }
+      and @outbox.added.pings_and_pongs
+        == old @outbox.added.pings_and_pongs + ([0x89, u8(payload.size)] + payload)
+  } else {
+    identical(self, old self)
+  }
+
   if @state is not :open { return :ended }
   if payload.size > frame.max_control_size { return :invalid }
   @outbox.add_urgent(:ping, payload)
@@ -285,11 +370,26 @@ export fn Assembler.ping(edit self, payload: [u8]) -> Verdict {
 }
 
 // True from when a ping is accepted until a pong with the latest ping's bytes is completed.
-export fn Assembler.is_ping_unanswered(self) -> Bool { @unanswered_ping is not none }
+export fn Assembler.is_ping_unanswered(self) -> Bool {
+  claim result == (@reader().unanswered_ping is not none)
+
+  @unanswered_ping is not none
+}
 
 // Queues the closing frame, after all that waits, and stops delivering messages. The code has to be
 // one that a peer may use, and the reason can have up to 123 bytes.
 export fn Assembler.close(edit self, code: Int, reason: [u8]) -> Verdict {
+  spec is_valid =
+    code is 1000..=1003 | 1007..=1014 | 3000..=4999 and reason.size <= 123 and is_utf8(reason)
+  claim (result is :accepted) == (old @state is :open and is_valid)
+  claim if result is :accepted {
+    @reader() == rfc.Reader { ..old @reader(), status: :closing }
+      and @outbox.added.closing
+        == [0x88, u8(2 + reason.size)] + (big_endian_bytes(code, 2) + reason)
+  } else {
+    identical(self, old self)
+  }
+
   if @state is not :open { return :ended }
   payload = closing.own_payload(code, reason) else return :invalid
   @outbox.add_closing(payload, expects_pings: true)

@@ -1,8 +1,8 @@
 # wsassembler
 
 A library for a C daemon that turns a WebSocket client's masked, fragmented frames (RFC 6455) into
-whole messages, and answers its pings and closing frames. The daemon keeps its own sockets and does
-the opening handshake.
+whole messages, and answers its pings and closing frames. The daemon's own messages, pings and close
+go through the same output queue. It keeps its own sockets and does the opening handshake.
 
 ## Build it and try it
 
@@ -17,8 +17,19 @@ peer sends it two fragments with a ping between them, a closing frame, and one m
     closed: 1000 bye
     replies: 8a 02 68 69 88 02 03 e8
 
-The release proves the claims first, which takes a few minutes on a new machine, and its header
-lists them as proved. It still lists one, that the limit never changes, as "not proved", though
+examples/room.c is the one to start from if your daemon talks too. It relays each message to all its
+peers, the sender included, and closes with 1008 any whose queue is full.
+
+    cc -O2 -Idist/c examples/room.c dist/c/wsassembler_rt.c dist/c/libwsassembler.a -pthread -o dist/room
+    python3 examples/guests.py dist/room
+
+Ann says "Hi" and leaves, and then Bob says "Oh" and leaves:
+
+    Ann got: 81 02 48 69 88 02 03 e8
+    Bob got: 81 02 48 69 81 02 4f 68 88 02 03 e8
+
+The release proves the claims first, which takes several minutes on a new machine, and its header
+lists them as proved. It still lists one, that the settings never change, as "not proved", though
 `stet prove --list-claims -v` shows that one proved in each method. `stet build` takes the same
 arguments and is quicker, but it runs no proofs, so its header calls every claim "not proved".
 
@@ -29,33 +40,70 @@ Keep one `wsassembler_Assembler` for each connection. dist/c/wsassembler.h has t
 | `wsassembler_…` | What it does |
 |-|-|
 | `Assembler_new(max_message_size, &a)` | Begins a connection. The limit is in bytes, from 0 to 2^56. |
+| `Assembler_with_settings(max_message_size, fragment_size, send_limit, &a)` | The same, with a fragment size from 1 to 2^56 in place of `default_fragment_size` (16,384), and a send limit from 0 to 2^56 in place of `default_send_limit` (4 MiB). |
 | `Assembler_push(&a, bytes, on_message, context)` | Takes all the bytes, cut anywhere, calls `on_message(context, kind, payload)` for each whole message, and returns the status. |
-| `Assembler_output(&a)` | Lends the replies that are waiting for the socket. |
+| `Assembler_push_until_message(&a, bytes)` | Stops after a message, so that you can answer before you push the rest. Returns that message and how many bytes it `used`, which is all of them if there's no message. |
+| `drop_Pushed(&pushed)` | Frees that result. Until then the message is your own copy, which you can send to any peer. |
+| `Assembler_send(&a, kind, payload)` | Queues a copy of a message, cut at the fragment size. |
+| `Assembler_ping(&a, payload)` | Queues a ping of up to 125 bytes. |
+| `Assembler_is_ping_unanswered(&a)` | Is true from a ping until a pong with the latest ping's bytes is completed. |
+| `Assembler_close(&a, code, reason)` | Queues the closing frame, with a reason of up to 123 bytes. |
+| `Assembler_waiting_size(&a)` | Is how many bytes wait for the socket in all. |
+| `Assembler_output(&a)` | Lends the next stretch of them, which is only empty if none wait. |
 | `Assembler_consume_output(&a, count)` | Drops as many of those bytes as the socket took. |
-| `Assembler_status(&a)` | Is `open`, `closed` with the peer's code (1005 for none), or `refused` with the violation. |
+| `Assembler_status(&a)` | Is `open`, `closing` once you have closed, `closed` with the peer's code (1005 for none), or `refused` with the violation. |
 | `Assembler_close_reason(&a)` | Lends the reason in the peer's closing frame. |
 | `drop_Assembler(&a)` | Frees its memory. |
 
-- Once the status isn't `open`, the output ends with a closing frame, so drain it and close the
-  socket. A refusal's code is 1009 for an oversized message, 1007 for invalid UTF-8, and else 1002.
+A send, ping or close returns `Verdict_accepted`, or changes nothing and returns the first of these
+that applies. Only messages are turned down for room.
+
+| `wsassembler_Verdict_…` | Why |
+|-|-|
+| `ended` | The status isn't `open`. |
+| `invalid` | A text or a reason isn't UTF-8, a peer may not use the code, or a ping or a reason is too long. |
+| `too_big` | The message's frames, with their headers, exceed the send limit. |
+| `full` | Those frames and all the waiting bytes together exceed it. |
+
+- Pings and pongs leave in the order queued, after any frame that's partly drained, and ahead of all
+  the others. So consume what the socket took before you push or ping again. The closing frame is last.
+- While the status is `closing`, go on pushing and draining. No message is delivered, the peer's
+  frames are still judged, and its pings are answered until the closing frame begins to leave.
+- Once it's `closed` or `refused`, drain what waits and close the socket. A refusal's code is 1009
+  for an oversized message, 1007 for invalid UTF-8, and else 1002, unless you had already closed.
 - A payload is only lent until the callback returns, and the callback mustn't use or free the same
-  assembler, even to look at its output. So queue what you send to that peer until the push returns.
+  assembler, even to look at its output. To answer at once, use `push_until_message`.
   Nor may two threads use one at once.
-- A message that's arriving may hold twice its size in memory, so allow for twice the limit.
-- The queue has no limit. Stop reading from a peer while its output is long, as the example does.
-- Neither the library nor the example has a time limit, so it's up to you to drop a peer that stalls.
-- Don't let your own frames and the replies cut into each other: begin a frame only when the output
-  is empty, and finish it before you drain again. Send nothing after the closing frame.
-- A limit or a count that's out of range aborts the process, as does running out of memory. So don't
-  pass `send`'s -1 as a count.
+- A message that's arriving may hold twice its size in memory, so allow for twice the limit, and for
+  the copy that `push_until_message` makes. A backlog may hold four times the send limit.
+- Replies have no limit. Stop reading from a peer while too many bytes wait, as the examples do.
+- Neither the library nor the examples time out a peer that stalls, so it's up to you to drop it.
+- If you still write frames by hand, begin one only when the output is empty, and finish it before
+  you drain again. Send nothing after the closing frame.
+- A setting or a count that's out of range aborts the process, as does running out of memory. So
+  don't pass a socket's -1 as a count, or more than was lent.
 - `wsassembler_TRY`, in wsassembler_rt.h, catches those, but the assembler is then lost. Don't use it
   or drop it, which could corrupt memory. To have its memory freed, give each assembler a heap of its
-  own, and use that in every call that makes, changes or drops it, as test/api.c does.
+  own, and use that in every call that makes, changes or drops it, as test/api.c does, and to drop
+  what its `push_until_message` returned.
 
 ## What's proved
 
-These hold for every limit, however the bytes are cut into pushes, and however little of the output
-is drained at a time.
+These hold of sending, for all settings, however sends, pings, closes, pushes and drains are mixed.
+
+- A peer that reads all the output gets every accepted message once, whole, in order and with its
+  kind, and nothing of one that was turned down. Every frame has no mask and the shortest length.
+- The output has a closing frame just if the status isn't `open`. There's only one, and nothing
+  follows it.
+- A message gets just the verdict in the table above, and accepting one never takes the waiting
+  bytes over the send limit. A ping or a close is accepted just if it's valid and the status is
+  `open`. Whatever is turned down changes nothing.
+- The stretch that's lent is never empty while something waits.
+- No message is delivered once the daemon has closed.
+
+These hold of receiving, for every limit, however the bytes are cut into pushes, and however little
+of the output is drained at a time. They're proved from end to end for a daemon that only uses `push`
+and drains, which is also lent all its replies at once.
 
 - Every message that a client validly sends within the limit reaches the callback once, whole, in
   order and with its kind, whatever its fragments and masks, and whatever pings and pongs come
@@ -71,7 +119,7 @@ is drained at a time.
 - No bytes from a peer make the library panic, or read or write out of bounds, unless memory runs
   out. Every push ends, if the callback does.
 
-The proof has two halves, which meet at a plain reader that takes a byte at a time and is never
+The proof of receiving has two halves, which meet at a plain reader that takes a byte at a time and is never
 built (src/rfc.stet).
 
 | File | What it proves |
@@ -79,27 +127,38 @@ built (src/rfc.stet).
 | proved.stet | On any bytes at all, a connection gives the callback just the plain reader's messages, and has its replies, status and close reason. This rests on the claims in wsassembler.stet. |
 | src/peer.stet | The plain reader gives back what a client meant, refuses an oversized message, invalid text or a bad header with the right code, and stops at a closing frame. |
 
+The proof of sending is `talk` in proved.stet. It gives the output to a strict client that's never
+built either (src/listener.stet), and rests on the claim below the type in src/outbox.stet.
+
 ### Where the proofs stop
 
+- For a daemon that talks, each call is proved to keep in step with the plain reader. That this
+  reader does right after a ping or a close, as in which pong answers a ping, is only tested.
+- Just where a ping or a pong goes among the frames of messages is only tested. So are the byte at
+  which a closing connection stops answering pings, the byte at which `push_until_message` stops,
+  and which reason a ping or a close is turned down for.
 - What a client may send is src/peer.stet's reading of RFC 6455, and it masks with the plain reader's
   function. That this is the RFC's masking is only tested, as on the RFC's own sample.
 - For a refusal with 1002, which violation the status names is only proved to agree with the plain
   reader. That it's the fitting one is tested.
 - The claims about the callback itself, and that a push ends, are proved with a stand-in written in
   Stet. So a release still prints that `push` has a loop that isn't proved to terminate.
-- They're about the Stet source. The compiler, the generated C and the example aren't proved, and
+- They're about the Stet source. The compiler, the generated C and the examples aren't proved, and
   the daemon has to keep the rules under "Use it".
-- A limit or a count that's out of range is checked at run time, on every call.
+- A setting or a count that's out of range is checked at run time, on every call.
 
 ## What's only tested
 
 tests/model.tests compares the library with a second model of the RFC, on streams that are cut and
 damaged at random, with messages of up to 100 KB. tests/sizes.tests tries every size of control
-frame, and every size of message and piece up to 4,200 bytes.
+frame, and every size of message and piece up to 4,200 bytes. tests/sending_model.tests compares
+random mixes of all the calls with a model of the queue, byte for byte.
 
-Memory, speed and the calls from C are only tested. test/hosts.sh runs the example over a real
-socket, and checks the memory that the built library holds, and large streams. For those it prints
+Memory, speed and the calls from C are only tested. test/hosts.sh runs the examples over real
+sockets, and checks the memory that the built library holds, and large streams. For those it prints
 the speed, which on one core of a Xeon was about 50 ns for a 60-byte ASCII message, and 2.5 to 6 GB/s
-for messages of 60 KB.
+for messages of 60 KB. Sending and draining a 60-byte message and a ping took about 150 ns, with
+20,000 messages waiting or 2,000,000. That's an average, since a drain moves what's left of the queue
+once more than that has gone.
 
 slow/release.sh, which the gate doesn't run, tries this page's commands and checks the header.

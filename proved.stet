@@ -78,7 +78,6 @@ pub fn serve(limit: Size, calls: [Call]) -> Ending {
     invariant on_message.calls.size <= expected.messages.size
       and expected.messages[on_message.calls.size..] == rest.messages
 
-    prove calls[at..][1..] == calls[at + 1..]
     match call {
       :push(bytes) => {
         prove stream(calls[at..]) == bytes + stream(calls[at + 1..])
@@ -89,7 +88,6 @@ pub fn serve(limit: Size, calls: [Call]) -> Ending {
         spec later = now.reader.read(stream(calls[at + 1..]))
         spec added = assembler.outbox.added
         prove expected.pongs == (added.pings_and_pongs + now.pongs) + later.pongs
-        prove expected.closing == (added.closing + now.closing) + later.closing
         push_once(edit assembler, bytes)
         prove assembler.reader() == now.reader
       }
@@ -101,11 +99,7 @@ pub fn serve(limit: Size, calls: [Call]) -> Ending {
   }
 
   proof rfc.nothing_follows_the_end(assembler.reader(), stream(calls[calls.size..]))
-  prove assembler.reader() == expected.reader
-  prove expected.pongs == assembler.outbox.added.pings_and_pongs
-  prove expected.closing == assembler.outbox.added.closing
   replies = all_replies(assembler, sent)
-  prove replies == expected.pongs + expected.closing
   Ending { replies, status: assembler.status(), close_reason: assembler.close_reason() }
 }
 
@@ -117,7 +111,6 @@ fn all_replies(assembler: Assembler, sent: [u8]) -> List<u8> {
   proved require added.messages.size == 0 and not assembler.outbox.has_backlog()
   claim result == added.pings_and_pongs + added.closing
 
-  proof outbox.last_stretch_completes_it(assembler.outbox)
   proof listener.only_control_frames(Heard {}, sent + assembler.output())
   sent + assembler.output()
 }

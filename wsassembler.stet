@@ -317,7 +317,6 @@ fn Assembler.advance_to_message(edit self, bytes: [u8]) -> (Size, Message?) fail
 
   var found: Message? = none
   used = @advance(bytes, (kind, payload) => { found = Message { kind, payload } })
-  prove deliver.calls.size == if found is none { 0 } else { 1 }
   (used, found)
 }
 

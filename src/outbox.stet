@@ -65,7 +65,6 @@ pub proof fn last_stretch_completes_it(outbox: Outbox) {
   claim Heard {}.hear(outbox.drained + outbox.stretch()) == some(outbox.added)
 
   listener.both_parts_are_heard(outbox.added, outbox.front(), outbox.back())
-  prove outbox.front() + outbox.back() == outbox.drained + outbox.stretch()
 }
 
 // True once nothing can go ahead of the closing frame.
@@ -79,14 +78,11 @@ pub fn Outbox.add_message(edit self, kind: Kind, payload: [u8], fragment_size: F
   spec next = Heard { ..@added, messages: @added.messages + [rfc.Message { kind, payload }] }
   proof {
     wire.fragments_are_heard(@added, kind, wire.opcode_of(kind), payload, fragment_size)
-    prove @added.partial + payload == payload
     listener.back_grows(@added, front, back, frames, next)
   }
 
   wire.put_message(edit @ordinary, kind, payload, fragment_size)
   @added = proof_only(next)
-  prove @ordinary.pending()[@unfinished..] == back + frames
-  prove @ordinary.pending()[..@unfinished] == (old @ordinary.pending())[..@unfinished]
 }
 
 // Adds a ping or a pong, unless some of the closing frame has been drained.
@@ -109,18 +105,12 @@ pub fn Outbox.add_closing(edit self, payload: [u8], expects_pings: Bool) {
 
   spec (front, back, whole) = (@front(), @back(), wire.framed(0x88, payload))
   spec next = Heard { ..@added, closing: [0x88, u8(payload.size)] + payload }
-  proof {
-    wire.frame_is_heard(@added, 0x88, payload)
-    listener.back_grows(@added, front, back, whole, next)
-  }
+  proof listener.back_grows(@added, front, back, whole, next)
 
   if expects_pings or not @ordinary.is_empty() {
     wire.put_control(edit @ordinary, :close, payload)
-    prove @ordinary.pending()[@unfinished..] == back + whole
-    prove @ordinary.pending()[..@unfinished] == (old @ordinary.pending())[..@unfinished]
   } else {
     wire.put_control(edit @urgent, :close, payload)
-    prove @drained + @ordinary.pending()[..@unfinished] + @urgent.pending() == front + whole
   }
 
   @is_closed = true
@@ -139,7 +129,6 @@ pub fn Outbox.consume(edit self, count: Size) {
   if @is_urgent_next() {
     @urgent.consume(count)
     @drained = proof_only(drained + urgent[..count])
-    prove @drained + ordinary[..@unfinished] + @urgent.pending() == old @front()
     return
   }
 
@@ -148,21 +137,18 @@ pub fn Outbox.consume(edit self, count: Size) {
   while frame_end < count {
     decreases ordinary.size - frame_end
     invariant frame_end <= ordinary.size and (urgent.size == 0 or count <= frame_end)
+
+    // `frame_end` is always between two frames.
     invariant @added.comes_of(drained + ordinary[..frame_end] + urgent, ordinary[frame_end..])
 
     spec (front, back) = (drained + ordinary[..frame_end] + urgent, ordinary[frame_end..])
     proof listener.frame_moves_to_front(@added, front, back)
-    size = wire.first_frame_size(@ordinary.pending()[frame_end..])
-    frame_end += size
-    prove drained + ordinary[..frame_end] + urgent == front + back[..size]
-    prove ordinary[frame_end..] == back[size..]
+    frame_end += wire.first_frame_size(@ordinary.pending()[frame_end..])
   }
 
   @unfinished = frame_end - count
   @ordinary.consume(count)
   @drained = proof_only(drained + ordinary[..count])
-  prove @drained + @ordinary.pending()[..@unfinished] == drained + ordinary[..frame_end]
-  prove @ordinary.pending()[@unfinished..] == ordinary[frame_end..]
 }
 
 fn Outbox.is_urgent_next(self) -> Bool { @unfinished == 0 and not @urgent.is_empty() }

@@ -55,7 +55,6 @@ pub fn put_message(edit queue: ByteQueue, kind: Kind, payload: [u8], fragment_si
   var opcode: Opcode = if kind is :text { :text } else { :binary }, rest = payload
   while rest.size > fragment_size {
     decreases rest.size
-    invariant not opcode.is_control
     invariant queue.pending() + fragments(opcode.bits, rest, fragment_size) == expected
 
     put_frame(edit queue, opcode.bits, rest[..fragment_size])
@@ -79,7 +78,6 @@ pub fn first_frame_size(frames: [u8]) -> Size {
   proved require listener.first_frame(frames) is not none
   claim listener.first_frame(frames) is some(first) and result == first.size
 
-  proof { unfold listener.first_frame(frames) }
   match frames[1] {
     126 => 4 + Int(frames.load_be16(2))
     127 => 10 + Int(frames.load_be64(2))

@@ -3,24 +3,15 @@ part of listener
 proof fn first_frame_is_final(bytes: [u8], more: [u8]) {
   require first_frame(bytes) is not none
   claim first_frame(bytes + more) == first_frame(bytes)
-
-  unfold first_frame(bytes)
-  unfold first_frame(bytes + more)
-  if bytes[1] == 126 { prove (bytes + more)[2..4] == bytes[2..4] }
-  if bytes[1] == 127 { prove (bytes + more)[2..10] == bytes[2..10] }
 }
 
 pub proof fn hearing_goes_on(heard: Heard, bytes: [u8], more: [u8]) {
   decreases bytes.size
   claim if heard.hear(bytes) is some(next) { heard.hear(bytes + more) == next.hear(more) }
 
-  unfold heard.hear(bytes)
-  if bytes.size == 0 { prove bytes + more == more }
   if first_frame(bytes) is some(frame)
       and heard.with_frame(frame.first, frame.payload) is some(next) {
     first_frame_is_final(bytes, more)
-    unfold heard.hear(bytes + more)
-    prove (bytes + more)[frame.size..] == bytes[frame.size..] + more
     hearing_goes_on(next, bytes[frame.size..], more)
   }
 }
@@ -30,21 +21,13 @@ pub proof fn ordinary_frames_join(bytes: [u8], more: [u8]) {
   decreases bytes.size
   claim is_ordinary(bytes + more)
 
-  unfold is_ordinary(bytes)
-  if bytes.size == 0 { prove bytes + more == more }
-  if first_frame(bytes) is some(frame) {
-    first_frame_is_final(bytes, more)
-    unfold is_ordinary(bytes + more)
-    prove (bytes + more)[frame.size..] == bytes[frame.size..] + more
-    ordinary_frames_join(bytes[frame.size..], more)
-  }
+  if first_frame(bytes) is some(frame) { ordinary_frames_join(bytes[frame.size..], more) }
 }
 
 pub proof fn both_parts_are_heard(heard: Heard, front: [u8], back: [u8]) {
   require heard.comes_of(front, back)
   claim Heard {}.hear(front + back) == some(heard)
 
-  unfold heard.comes_of(front, back)
   hearing_goes_on(Heard {}, front, back)
 }
 
@@ -53,12 +36,8 @@ pub proof fn back_grows(heard: Heard, front: [u8], back: [u8], more: [u8], next:
   claim next.comes_of(front, back + more)
   claim if back.size == 0 { next.comes_of(front + more, back) }
 
-  unfold heard.comes_of(front, back)
-  unfold next.comes_of(front, back + more)
-  unfold next.comes_of(front + more, back)
   ordinary_frames_join(back, more)
   hearing_goes_on(Heard {}, front, more)
-  if Heard {}.hear(front) is some(so_far) { hearing_goes_on(so_far, back, more) }
 }
 
 pub proof fn frame_moves_to_front(heard: Heard, front: [u8], back: [u8]) {
@@ -66,21 +45,11 @@ pub proof fn frame_moves_to_front(heard: Heard, front: [u8], back: [u8]) {
   claim first_frame(back) is some(frame)
     and heard.comes_of(front + back[..frame.size], back[frame.size..])
 
-  unfold heard.comes_of(front, back)
-  unfold is_ordinary(back)
   if first_frame(back) is some(frame) and Heard {}.hear(front) is some(so_far) {
     moved = back[..frame.size]
-    prove first_frame(moved) is not none by {
-      unfold first_frame(back)
-      unfold first_frame(moved)
-    }
+    prove first_frame(moved) is not none
 
-    first_frame_is_final(moved, back[frame.size..])
-    prove moved + back[frame.size..] == back
-    unfold so_far.hear(back)
-    unfold so_far.hear(moved) 2
     hearing_goes_on(Heard {}, front, moved)
-    unfold heard.comes_of(front + moved, back[frame.size..])
   }
 }
 
@@ -93,11 +62,10 @@ pub proof fn front_grows(heard: Heard, front: [u8], back: [u8], urgent: [u8]) {
   claim Heard { ..heard, pings_and_pongs: all }.comes_of(front + urgent, back)
 
   unfold heard.comes_of(front, back)
-  unfold Heard { ..heard, pings_and_pongs: all }.comes_of(front + urgent, back)
   hearing_goes_on(Heard {}, front, urgent)
   if Heard {}.hear(front) is some(so_far) {
     ordinary_frames_ignore_pings(so_far, back, all)
-    prove so_far.closing.size == 0 by { unfold so_far.hear(back) }
+    prove so_far.closing.size == 0
     prove first_frame(urgent) == Frame { first: urgent[0], payload: urgent[2..], size: urgent.size }
     prove [urgent[0], urgent[1]] + urgent[2..] == urgent
     prove so_far.hear(urgent) == Heard { ..so_far, pings_and_pongs: all } by {
@@ -115,9 +83,6 @@ proof fn ordinary_frames_ignore_pings(heard: Heard, bytes: [u8], others: [u8]) {
         == Heard { ..last, pings_and_pongs: others }
   }
 
-  unfold is_ordinary(bytes)
-  unfold heard.hear(bytes)
-  unfold Heard { ..heard, pings_and_pongs: others }.hear(bytes)
   if first_frame(bytes) is some(frame)
       and heard.with_frame(frame.first, frame.payload) is some(next) {
     ordinary_frames_ignore_pings(next, bytes[frame.size..], others)
@@ -133,14 +98,8 @@ pub proof fn only_control_frames(heard: Heard, bytes: [u8]) {
       and last.pings_and_pongs + last.closing == heard.pings_and_pongs + heard.closing + bytes
   }
 
-  unfold heard.hear(bytes)
   if first_frame(bytes) is some(frame)
       and heard.with_frame(frame.first, frame.payload) is some(next) {
     only_control_frames(next, bytes[frame.size..])
-    if frame.first is 0x88..=0x8a {
-      whole = [frame.first, u8(frame.payload.size)] + frame.payload
-      prove bytes == whole + bytes[frame.size..] by { unfold first_frame(bytes) }
-      prove next.pings_and_pongs + next.closing == heard.pings_and_pongs + heard.closing + whole
-    }
   }
 }

@@ -122,7 +122,6 @@ proof fn frame_is_two_steps(
     }
 
   masked = rfc.masked(payload.bytes, payload.key)
-  unfold frame_start(is_final, opcode, size, payload)
   declaration_is_read(reader, is_final, opcode, size, payload.key)
   rfc.one_part_is_one_step(reader, start)
   rfc.cuts_do_not_matter(reader, start, masked)

@@ -4,18 +4,6 @@ pub proof fn frame_is_heard(heard: Heard, first: u8, payload: [u8]) {
   require payload.size <= 1 << 56
   claim heard.hear(framed(first, payload)) == heard.with_frame(first, payload)
   claim if first is not 0x89 | 0x8a { listener.is_ordinary(framed(first, payload)) }
-
-  bytes = framed(first, payload)
-  prove listener.first_frame(bytes) == listener.Frame { first, payload, size: bytes.size } by {
-    unfold framed(first, payload)
-    unfold listener.first_frame(bytes)
-    if 126 <= payload.size < 65536 { prove bytes[2..4] == big_endian_bytes(payload.size, 2) }
-    if payload.size >= 65536 { prove bytes[2..10] == big_endian_bytes(payload.size, 8) }
-    prove bytes[bytes.size - payload.size..bytes.size] == payload
-  }
-
-  unfold heard.hear(bytes) 2
-  unfold listener.is_ordinary(bytes) 2
 }
 
 // The fragments may be all of a message, or the rest of one.
@@ -40,7 +28,6 @@ pub proof fn fragments_are_heard(
       == Heard { ..heard, messages, kind: none, partial: [] }
   claim listener.is_ordinary(fragments(opcode, payload, size))
 
-  unfold fragments(opcode, payload, size)
   if payload.size <= size {
     frame_is_heard(heard, u8.wrap(128 + opcode), payload)
   } else {
@@ -54,8 +41,6 @@ pub proof fn fragments_are_heard(
       size,
     )
     listener.hearing_goes_on(heard, framed(opcode, start), fragments(0, rest, size))
-    listener.ordinary_frames_join(framed(opcode, start), fragments(0, rest, size))
-    prove heard.partial + start + rest == heard.partial + payload
   }
 }
 
@@ -72,7 +57,6 @@ proof fn size_of_fragments(
   claim fragments(opcode, payload, size).size
     == payload.size + earlier * header_size(size) + header_size(last_size)
 
-  unfold fragments(opcode, payload, size)
   if earlier > 0 {
     size_of_fragments(0, payload[size..], size, earlier - 1, last_size)
   }

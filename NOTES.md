@@ -1,7 +1,9 @@
 # Notes
 
 ## Open questions
-None.
+- Is a message that has begun to leave still "waiting", for a discard? It's taken not to be. A
+  discarded message counts as turned down, and by rule 8 the peer gets nothing of such a one. So a
+  stalled peer may still have the rest of one message to read before the closing frame.
 
 ## Rules that must always hold
 1. Every message arrives once, whole, in order and as it was sent, however the bytes were cut up.
@@ -13,9 +15,12 @@ None.
 6. Replies leave whole and in order, however little of them the socket takes at a time.
 7. Nothing that a peer sends can crash or hang the daemon.
 8. A peer that reads all the output gets every accepted message once, whole and in order, and
-   nothing of one that was turned down, however sends, pushes and drains are mixed.
+   nothing of one that was turned down, however sends, discards, pushes and drains are mixed. A
+   discarded message counts as turned down from then on.
 9. At most one closing frame leaves, and nothing follows it.
 10. Accepting a message never takes the waiting bytes over the send limit.
+11. A discard returns exactly how many messages it discarded.
+12. No ping, pong or closing frame is ever discarded.
 
 ## Other rules
 - Frames are those of RFC 6455, from a client, with no extensions. So a frame that has no mask, or
@@ -30,5 +35,7 @@ None.
   even inside a character, and an empty one is one frame.
 - A pong answers the latest ping if its last byte comes after that ping was accepted, even if the
   ping hasn't left yet, or the status is closing. A ping that's unanswered at the end stays so.
+- A discard takes every message of which no byte has been drained. Once one byte has, all of that
+  message's frames stay, even between two of its fragments, and it isn't counted.
 - A long backlog doesn't make each ping or drain slower.
 - A daemon that never sends, pings or closes is lent all its replies at once.

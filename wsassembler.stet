@@ -396,6 +396,10 @@ export fn Assembler.close(edit self, code: Int, reason: [u8]) -> Verdict {
   :accepted
 }
 
+// Discards the messages that wait, in any status, and returns how many. One that has begun to leave
+// stays whole and isn't counted. Pings, pongs and the closing frame stay too.
+export fn Assembler.discard_messages(edit self) -> Size { @outbox.discard_messages() }
+
 // Returns how many bytes wait in all. Replies have no limit, but grow by no more than about the
 // bytes that are pushed, so stop reading from a peer while too many wait.
 export fn Assembler.waiting_size(self) -> Size { @outbox.waiting_size() }
@@ -410,7 +414,8 @@ export fn Assembler.output(self) -> [u8] {
 }
 
 // Drops the first `count` bytes of that stretch, once the socket has taken them. Call it before
-// anything else changes the assembler, since a ping or a pong may be put ahead of them.
+// anything else changes the assembler, since a ping or a pong may be put ahead of them, or a
+// discard may remove them.
 export fn Assembler.consume_output(edit self, count: Size) {
   require count <= @output().size, "more output was consumed than was lent"
   claim @outbox.drained == old @outbox.drained + (old @output())[..count]

@@ -29,3 +29,17 @@ pub fn ByteQueue.consume(edit self, count: Size) {
   if left == 0 { buffer.empty(edit @bytes) } else { @bytes = copy @bytes[@taken..] }
   @taken = 0
 }
+
+// Removes the pending bytes from `start` up to `end`.
+pub fn ByteQueue.remove_range(edit self, start: Size, end: Size) {
+  proved require start <= end <= @pending().size
+  claim @pending() == (old @pending())[..start] + (old @pending())[end..]
+
+  // As in `consume`, what's left is moved once more than that has gone. So is a small rest, since
+  // `buffer.empty` would judge the memory by that size, and keep it all.
+  @bytes.remove_range(@taken + start, @taken + end)
+  left = @bytes.size - @taken
+  if @taken + (end - start) <= left and left > buffer.max_kept_size { return }
+  @bytes = copy @bytes[@taken..]
+  @taken = 0
+}

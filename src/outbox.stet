@@ -117,6 +117,16 @@ pub fn Outbox.add_closing(edit self, payload: [u8], expects_pings: Bool) {
   @added = proof_only(next)
 }
 
+// Removes the messages of which nothing has been drained, and returns how many there were.
+pub fn Outbox.discard_messages(edit self) -> Size {
+  start = @unfinished + wire.continuations_size(@ordinary.pending()[@unfinished..])
+  (size, count) = wire.measure_messages(@ordinary.pending()[start..])
+  if count == 0 { return 0 }
+
+  @ordinary.remove_range(start, start + size)
+  count
+}
+
 pub fn Outbox.consume(edit self, count: Size) {
   proved require count <= @stretch().size
   claim @drained == old @drained + (old @stretch())[..count]

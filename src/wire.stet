@@ -85,6 +85,29 @@ pub fn first_frame_size(frames: [u8]) -> Size {
   }
 }
 
+// The size of the continuation frames that some frames begin with.
+pub fn continuations_size(frames: [u8]) -> Size {
+  var at: Size = 0
+  while at < frames.size and opcode_bits(frames[at]) == Opcode.continuation.bits {
+    at += first_frame_size(frames[at..])
+  }
+
+  at
+}
+
+// The size of the frames that come before any closing frame, and how many messages they complete.
+pub fn measure_messages(frames: [u8]) -> (Size, Size) {
+  var at: Size = 0, count: Size = 0
+  while at < frames.size and opcode_bits(frames[at]) != Opcode.close.bits {
+    if frames[at] >= frame.final_bit { count += 1 }
+    at += first_frame_size(frames[at..])
+  }
+
+  (at, count)
+}
+
+fn opcode_bits(first: u8) -> u8 { first & ~frame.final_bit }
+
 fn put_frame(edit queue: ByteQueue, first: u8, payload: [u8]) {
   claim queue.pending() == old queue.pending() + framed(first, payload)
 

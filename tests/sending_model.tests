@@ -5,7 +5,8 @@ import random
 import wsassembler { Assembler, Kind, Status, Verdict }
 import ./client { Message, binary, close, drain, farewell, feed, frame, message, ping, pong }
 
-data Frame { first: u8, payload: List<u8> }
+// The frames of one message have the same number, and a control frame has none.
+data Frame { first: u8, payload: List<u8>, number: Int? = none }
 
 fn Frame.bytes(self) -> List<u8> {
   var header = client.declaration(@first, @payload.size)
@@ -20,6 +21,7 @@ data Model {
   // Those that have left, and then those that wait.
   frames: List<Frame> = [],
   drained: Size = 0,
+  next_number: Int = 0,
   unanswered: List<u8>? = none,
   delivered: List<Message> = [],
 }
@@ -37,8 +39,20 @@ fn Model.send(edit self, kind: Kind, payload: [u8]) -> Verdict {
   size = frames.sum(it => it.bytes().size)
   if size > @send_limit { return :too_big }
   if size + @waiting().size > @send_limit { return :full }
-  @frames += frames
+  @frames += frames.map(it => Frame { ..it, number: @next_number })
+  @next_number += 1
   :accepted
+}
+
+fn Model.discard_messages(edit self) -> Size {
+  var discarded = Set.of(@frames.filter_map(it => it.number)), start = 0
+  for queued in @frames {
+    if start < @drained and queued.number is some(number) { _ = discarded.swap_remove(number) }
+    start += queued.bytes().size
+  }
+
+  @frames.retain(it => not (it.number is some(number) and discarded.has(number)))
+  discarded.size
 }
 
 fn Model.ping(edit self, payload: [u8]) -> Verdict {
@@ -123,9 +137,12 @@ fn random_said(edit rng: random.Rng) -> Said {
   }
 }
 
-test "any mix of sends, pings, closes, pushes and drains agrees with the model" (seed: u32) {
+test "any mix of sends, pings, closes, discards, pushes and drains agrees with the model" (
+  seed: u32,
+) {
   var rng = random.new(seed)
   (fragment_size, send_limit) = (each(1, 3, 126, 1000), [0, 20, 400, 5000][rng.below(4)])
+  can_discard = each(false, true)
   var model = Model { fragment_size, send_limit }
   var assembler = Assembler.with_settings(400, fragment_size, send_limit)
   script = List.filled_by(30, _ => random_said(edit rng))
@@ -136,7 +153,7 @@ test "any mix of sends, pings, closes, pushes and drains agrees with the model" 
     payload = random_payload(edit rng)
     most = rng.below([4, 20, 300][rng.below(3)])
     (start, piece) = (at, wire[at..].first_items(most))
-    match rng.below(50) {
+    match rng.below(52) {
       0 => {
         code = u16(1002 + rng.below(3))
         expect assembler.close(code, payload) == model.close(code, payload)
@@ -153,6 +170,7 @@ test "any mix of sends, pings, closes, pushes and drains agrees with the model" 
         if pushed.message is some(found) { delivered.push(found) }
         at += pushed.used
       }
+      34..=35 if can_discard => expect assembler.discard_messages() == model.discard_messages()
       else => {
         sent = drain(edit assembler, most)
         expect sent == model.waiting().first_items(most)

@@ -158,6 +158,39 @@ static void only_what_waits_takes_memory(wsassembler_Assembler *assembler) {
   EXPECT(wsassembler_Assembler_waiting_size(assembler) == 0 && bytes_in_use < IDLE_MEMORY);
 }
 
+static int64_t fill_with_lines(wsassembler_Assembler *assembler) {
+  int64_t count = 0;
+  while (send_binary(assembler, zeros, 120) == wsassembler_Verdict_accepted) count++;
+  return count;
+}
+
+static void a_discarded_backlog_is_freed_whatever_stays(wsassembler_Assembler *assembler) {
+  int64_t count = fill_with_lines(assembler);
+  EXPECT(count > 34000 && bytes_in_use > 3 * BIG);
+  EXPECT(wsassembler_Assembler_discard_messages(assembler) == count && bytes_in_use == 0);
+
+  fill_with_lines(assembler);
+  wsassembler_Assembler_consume_output(assembler, 1);
+  wsassembler_Assembler_close(assembler, 1008, (wsassembler_Bytes){NULL, 0});
+  EXPECT(wsassembler_Assembler_discard_messages(assembler) == count - 1);
+  EXPECT(wsassembler_Assembler_waiting_size(assembler) == 121 + 4 && bytes_in_use < 1000);
+}
+
+static void a_discard_behind_a_begun_message_strands_no_memory(wsassembler_Assembler *assembler) {
+  const size_t sizes[] = {0, 3000, 4000, 4100, 50000, BIG};
+  for (size_t i = 0; i < 6 * 6; i++) {
+    send_binary(assembler, zeros, sizes[i / 6]);
+    wsassembler_Assembler_consume_output(assembler, 1);
+    for (int round = 0; round < 10; round++) {
+      send_binary(assembler, zeros, sizes[i % 6]);
+      EXPECT(wsassembler_Assembler_discard_messages(assembler) == 1);
+      EXPECT(bytes_in_use <= 4 * (size_t)wsassembler_Assembler_waiting_size(assembler) + 100);
+    }
+    wsassembler_Assembler_consume_output(assembler, wsassembler_Assembler_waiting_size(assembler));
+    EXPECT(bytes_in_use <= 2 * 4096);
+  }
+}
+
 static void nothing_to_send_may_be_a_null_pointer(wsassembler_Assembler *assembler) {
   wsassembler_Bytes nothing = {NULL, 0};
   EXPECT(wsassembler_Assembler_push_until_message(assembler, nothing).used == 0);
@@ -207,6 +240,8 @@ int main(void) {
   run(a_callback_may_use_another_assembler);
   run(a_message_may_be_sent_back_and_then_reused);
   run(only_what_waits_takes_memory);
+  run(a_discarded_backlog_is_freed_whatever_stays);
+  run(a_discard_behind_a_begun_message_strands_no_memory);
   run(nothing_to_send_may_be_a_null_pointer);
   a_setting_that_is_out_of_range_stops_the_call();
 }

@@ -123,6 +123,31 @@ static void run_backlog(const char *name, size_t fragment_size, size_t fragments
   free(payload);
 }
 
+// Drains one byte of a message, and then in each round queues some lines behind it and discards them.
+static void run_discards(const char *name, size_t begun_size, size_t fragment_size, int64_t lines,
+                         size_t rounds) {
+  uint8_t *zeros = calloc(begun_size, 1);
+  EXPECT(zeros);
+  wsassembler_Bytes begun = {zeros, begun_size}, line = {zeros, 60};
+  wsassembler_Assembler assembler;
+  wsassembler_Assembler_with_settings(0, fragment_size, (int64_t)1 << 56, &assembler);
+  wsassembler_Assembler_send(&assembler, wsassembler_Kind_binary, begun);
+  wsassembler_Assembler_consume_output(&assembler, 1);
+  int64_t rest = wsassembler_Assembler_waiting_size(&assembler);
+
+  double start = seconds();
+  for (size_t round = 0; round < rounds; round++) {
+    for (int64_t i = 0; i < lines; i++) wsassembler_Assembler_send(&assembler, wsassembler_Kind_text, line);
+    EXPECT(wsassembler_Assembler_discard_messages(&assembler) == lines);
+    EXPECT(wsassembler_Assembler_waiting_size(&assembler) == rest);
+    if (round % 64 == 0) EXPECT(seconds() - start < 60);
+  }
+
+  print_speed(name, line.size * lines * rounds, lines * rounds, seconds() - start);
+  wsassembler_drop_Assembler(&assembler);
+  free(zeros);
+}
+
 int main(void) {
   const char *ascii = "Hello all!", *mixed = "aé漢😀";
   run((Load){"ASCII lines of 60 bytes", TEXT, ascii, 60, 60, 2000000, 16384});
@@ -137,4 +162,8 @@ int main(void) {
   run_backlog("sending 200 MB in 16 KB fragments", 16384, 12207, 1);
   run_backlog("sending 200 MB in one frame", 200000000, 1, 1);
   run_backlog("sending 5 MB in one-byte fragments", 1, 5000000, 1);
+  run_discards("discarding 2,000,000 lines at once", 60, 16384, 2000000, 1);
+  run_discards("discarding behind 200 MB in one frame", 200000000, 200000000, 1, 100000);
+  run_discards("discarding behind 4 MB in 16 KB fragments", 4000000, 16384, 1, 100000);
+  run_discards("discarding behind 5,000,000 fragments", 5000000, 1, 1, 10);
 }

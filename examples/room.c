@@ -1,6 +1,7 @@
 // A room that relays each message to all its peers, the sender included, and closes with 1008 any
-// whose queue is full. Each argument is the number of an inherited socket, with its opening
-// handshake already done. guests.py starts it that way. It ends when all the peers have left.
+// whose queue is full, discarding its backlog. Each argument is the number of an inherited socket,
+// with its opening handshake already done. guests.py starts it that way. It ends when all the peers
+// have left.
 #include <errno.h>
 #include <poll.h>
 #include <stdio.h>
@@ -50,6 +51,7 @@ static void relay(Room *room, const wsassembler_Message *message) {
   for (size_t i = 0; i < room->count; i++) {
     wsassembler_Assembler *assembler = &room->peers[i].assembler;
     if (wsassembler_Assembler_send(assembler, message->kind, payload) == wsassembler_Verdict_full) {
+      wsassembler_Assembler_discard_messages(assembler);
       wsassembler_Assembler_close(assembler, POLICY_VIOLATION, (wsassembler_Bytes){NULL, 0});
     }
   }

@@ -4,6 +4,7 @@ import subprocess
 import sys
 import unittest
 from concurrent.futures import ThreadPoolExecutor, wait
+from socket import SO_SNDBUF, SOL_SOCKET
 
 from guests import enter
 from peer import BINARY, CLOSE, CONTINUATION, PING, TEXT, frame
@@ -81,9 +82,36 @@ class Room(unittest.TestCase):
         talker.sendall(frame(TEXT, b"still here"))
         self.assertEqual(next(echoes), (TEXT, b"still here"))
 
-        # The socket has taken the start of the first, so four of them fit in the send limit.
-        expected = [(PONG, b"alive"), *messages[:4], (CLOSE, b"\x03\xf0")]
+        # The socket has taken the start of the first, so that one stays and the rest are discarded.
+        expected = [(PONG, b"alive"), messages[0], (CLOSE, b"\x03\xf0")]
         self.assertTrue(list(heard_by(idler)) == expected)
+
+    def test_a_peer_that_is_behind_but_not_full_misses_nothing(self):
+        talker, idler = self.enter(2)
+        echoes = heard_by(talker)
+        # The socket takes the start of the first, so four of them fit in the send limit.
+        messages = [(BINARY, bytes([number]) * LIMIT) for number in range(4)]
+        for message in messages:
+            talker.sendall(frame(*message))
+            self.assertTrue(next(echoes) == message)
+
+        idler.sendall(frame(CLOSE, b""))
+        self.assertTrue(list(heard_by(idler)) == [*messages, (CLOSE, b"")])
+
+    def test_a_stalled_peer_reads_only_what_its_socket_took_before_the_closing_frame(self):
+        talker, idler = self.enter(2)
+        echoes = heard_by(talker)
+        lines = [(TEXT, b"%120d" % number) for number in range(50_000)]
+        for at in range(0, len(lines), 500):
+            batch = lines[at : at + 500]
+            talker.sendall(b"".join(frame(*line) for line in batch))
+            self.assertTrue([next(echoes) for _ in batch] == batch)
+
+        *heard, last = heard_by(idler)
+        self.assertEqual(last, (CLOSE, b"\x03\xf0"))
+        self.assertTrue(heard == lines[: len(heard)])
+        # A socket's last write may take it past the size of its buffer.
+        self.assertLess(122 * len(heard), 2 * idler.getsockopt(SOL_SOCKET, SO_SNDBUF))
 
     def test_a_peer_that_pings_and_does_not_read_holds_up_only_itself(self):
         pinger, talker = self.enter(2)

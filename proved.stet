@@ -139,8 +139,10 @@ pub type Act =
   | send(Message)
   | ping(List<u8>)
   | close(Int, List<u8>)
+  | discard
   | drain(Size)
 
+// Each discard takes as many messages off the end of `accepted` as it says that it discarded.
 // `sent` has all the bytes that the socket was given.
 pub data Transcript { accepted: List<Message>, sent: List<u8>, status: Status }
 
@@ -170,6 +172,10 @@ pub fn talk(limit: Size, fragment_size: FragmentSize, send_limit: Size, acts: [A
       }
       :ping(payload) => _ = assembler.ping(payload)
       :close(code, reason) => _ = assembler.close(code, reason)
+      :discard => {
+        count = assembler.discard_messages()
+        accepted.truncate(accepted.size - count)
+      }
       :drain(most) => drain(edit assembler, most, edit sent)
     }
   }

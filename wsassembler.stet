@@ -7,6 +7,7 @@ must not panic
 
 import ./src/closing
 import ./src/frame { Opcode }
+import ./src/listener
 import ./src/mask
 import ./src/message { Draft }
 import ./src/outbox { Outbox }
@@ -398,7 +399,23 @@ export fn Assembler.close(edit self, code: Int, reason: [u8]) -> Verdict {
 
 // Discards the messages that wait, in any status, and returns how many. One that has begun to leave
 // stays whole and isn't counted. Pings, pongs and the closing frame stay too.
-export fn Assembler.discard_messages(edit self) -> Size { @outbox.discard_messages() }
+export fn Assembler.discard_messages(edit self) -> Size {
+  // The peer misses that many of the latest messages, and nothing else.
+  spec earlier = old @outbox.added
+  claim result <= earlier.messages.size
+    and @outbox.added.messages == earlier.messages[..earlier.messages.size - result]
+  claim @outbox.added.pings_and_pongs == earlier.pings_and_pongs
+    and @outbox.added.closing == earlier.closing
+
+  // It spares only those that would begin ahead of a new ping.
+  claim listener.begun_count(old @outbox.front()) == some(@outbox.added.messages.size)
+  claim if result == 0 { identical(self, old self) } else { @waiting_size() < old @waiting_size() }
+
+  // The reader has the status, the message that's arriving and the unanswered ping.
+  claim @reader() == old @reader() and @is_settled() == old @is_settled()
+
+  @outbox.discard_messages()
+}
 
 // Returns how many bytes wait in all. Replies have no limit, but grow by no more than about the
 // bytes that are pushed, so stop reading from a peer while too many wait.

@@ -81,3 +81,35 @@ pub spec fn Heard.comes_of(self, front: [u8], back: [u8]) -> Bool {
   opaque
   Heard {}.hear(front) is some(so_far) and so_far.hear(back) == some(self) and is_ordinary(back)
 }
+
+// How many messages the frames begin, whether or not they finish them.
+pub spec fn begun_count(bytes: [u8]) -> Int? {
+  heard = try Heard {}.hear(bytes)
+  heard.messages.size + if heard.kind is none { 0 } else { 1 }
+}
+
+// The size of the continuation frames at the start.
+pub spec fn continuations_size(bytes: [u8]) -> Int {
+  opaque
+
+  decreases bytes.size
+  claim 0 <= result <= bytes.size
+
+  frame = first_frame(bytes) else return 0
+  if frame.first % 128 == 0 { frame.size + continuations_size(bytes[frame.size..]) } else { 0 }
+}
+
+pub spec data Run { size: Int, final_frames: Int }
+
+// Measures the frames that come before any closing frame.
+pub spec fn before_closing(bytes: [u8]) -> Run {
+  opaque
+
+  decreases bytes.size
+  claim 0 <= result.final_frames <= result.size <= bytes.size
+
+  frame = first_frame(bytes) else return Run { size: 0, final_frames: 0 }
+  if frame.first % 128 == 8 { return Run { size: 0, final_frames: 0 } }
+  rest = before_closing(bytes[frame.size..])
+  Run { size: frame.size + rest.size, final_frames: frame.first / 128 + rest.final_frames }
+}

@@ -18,7 +18,7 @@ pub type Outbox {
   unfinished: Size = 0,
   // Whether the closing frame has been added.
   pub readonly is_closed: Bool = false,
-  // All that was ever added, and all the bytes that were ever consumed.
+  // All that was ever added and not discarded, and all the bytes that were ever consumed.
   pub readonly added: ProofOnly<Heard> = proof_only(Heard {}),
   pub readonly drained: ProofOnly<List<u8>> = proof_only([]),
 }
@@ -31,7 +31,7 @@ pub type Outbox {
   )
 
 // What a new ping or pong would come after, from the start of the connection.
-spec fn Outbox.front(self) -> [u8] {
+pub spec fn Outbox.front(self) -> [u8] {
   @drained + @ordinary.pending()[..@unfinished] + @urgent.pending()
 }
 
@@ -119,11 +119,24 @@ pub fn Outbox.add_closing(edit self, payload: [u8], expects_pings: Bool) {
 
 // Removes the messages of which nothing has been drained, and returns how many there were.
 pub fn Outbox.discard_messages(edit self) -> Size {
+  claim listener.begun_count(old @front()) == some(@added.messages.size)
+  claim @added.messages.size == old @added.messages.size - result
+    and @added == Heard { ..old @added, messages: (old @added.messages)[..@added.messages.size] }
+  claim @is_sealed() == old @is_sealed()
+  claim if result == 0 { identical(self, old self) } else { @waiting_size() < old @waiting_size() }
+
+  spec (front, back) = (@front(), @back())
+  proof listener.back_shrinks(@added, front, back)
   start = @unfinished + wire.continuations_size(@ordinary.pending()[@unfinished..])
+  prove @ordinary.pending()[start..] == back[start - @unfinished..]
   (size, count) = wire.measure_messages(@ordinary.pending()[start..])
   if count == 0 { return 0 }
 
   @ordinary.remove_range(start, start + size)
+  @added = proof_only(Heard { ..@added, messages: @added.messages[..@added.messages.size - count] })
+  prove @drained + @ordinary.pending()[..@unfinished] + @urgent.pending() == front
+  prove @ordinary.pending()[@unfinished..]
+    == back[..start - @unfinished] + back[start - @unfinished..][size..]
   count
 }
 

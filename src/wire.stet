@@ -87,8 +87,15 @@ pub fn first_frame_size(frames: [u8]) -> Size {
 
 // The size of the continuation frames that some frames begin with.
 pub fn continuations_size(frames: [u8]) -> Size {
+  proved require listener.is_ordinary(frames)
+  claim result == listener.continuations_size(frames)
+
   var at: Size = 0
   while at < frames.size and opcode_bits(frames[at]) == Opcode.continuation.bits {
+    decreases frames.size - at
+    invariant at <= frames.size and listener.is_ordinary(frames[at..])
+    invariant listener.continuations_size(frames) == at + listener.continuations_size(frames[at..])
+
     at += first_frame_size(frames[at..])
   }
 
@@ -97,8 +104,18 @@ pub fn continuations_size(frames: [u8]) -> Size {
 
 // The size of the frames that come before any closing frame, and how many messages they complete.
 pub fn measure_messages(frames: [u8]) -> (Size, Size) {
+  proved require listener.is_ordinary(frames)
+
+  spec run = listener.before_closing(frames)
+  claim result.0 == run.size and result.1 == run.final_frames
+
   var at: Size = 0, count: Size = 0
   while at < frames.size and opcode_bits(frames[at]) != Opcode.close.bits {
+    decreases frames.size - at
+    invariant count <= at <= frames.size and listener.is_ordinary(frames[at..])
+    invariant run.size == at + listener.before_closing(frames[at..]).size
+    invariant run.final_frames == count + listener.before_closing(frames[at..]).final_frames
+
     if frames[at] >= frame.final_bit { count += 1 }
     at += first_frame_size(frames[at..])
   }

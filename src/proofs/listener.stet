@@ -103,3 +103,99 @@ pub proof fn only_control_frames(heard: Heard, bytes: [u8]) {
     only_control_frames(next, bytes[frame.size..])
   }
 }
+
+// Taking out the frames between `back`'s continuations and any closing frame loses just the
+// messages that `front` hasn't begun.
+pub proof fn back_shrinks(heard: Heard, front: [u8], back: [u8]) {
+  require heard.comes_of(front, back), heard.kind is none, heard.partial.size == 0
+
+  spec start = continuations_size(back)
+  spec run = before_closing(back[start..])
+  spec kept = heard.messages.size - run.final_frames
+  spec tail = back[start..][run.size..]
+  claim is_ordinary(back) and is_ordinary(back[start..])
+  claim begun_count(front) == some(kept)
+    and Heard { ..heard, messages: heard.messages[..kept] }.comes_of(front, back[..start] + tail)
+  claim if run.size > 0 and heard.closing.size > 0 { tail.size > 0 }
+
+  unfold heard.comes_of(front, back)
+  if Heard {}.hear(front) is some(so_far) {
+    continuations_end_the_message(so_far, back, heard)
+    nothing_is_partial_between_messages(Heard {}, front)
+    nothing_is_partial_between_messages(so_far, back[..start])
+    if so_far.hear(back[..start]) is some(between) {
+      messages_can_be_skipped(between, back[start..], heard, between)
+      prove Heard { ..between, closing: heard.closing }
+        == Heard { ..heard, messages: heard.messages[..kept] }
+      hearing_goes_on(so_far, back[..start], tail)
+      ordinary_frames_join(back[..start], tail)
+    }
+  }
+}
+
+proof fn continuations_end_the_message(heard: Heard, bytes: [u8], last: Heard) {
+  require is_ordinary(bytes), heard.hear(bytes) == some(last), last.kind is none
+  decreases bytes.size
+
+  spec size = continuations_size(bytes)
+  claim is_ordinary(bytes[..size]) and is_ordinary(bytes[size..])
+  claim heard.hear(bytes[..size]) is some(between)
+    and between.kind is none
+    and between.messages.size == heard.messages.size + (if heard.kind is none { 0 } else { 1 })
+    and between.hear(bytes[size..]) == some(last)
+
+  if first_frame(bytes) is some(frame)
+      and frame.first % 128 == 0
+      and heard.with_frame(frame.first, frame.payload) is some(next) {
+    (first, rest) = (bytes[..frame.size], bytes[frame.size..])
+    more = rest[..continuations_size(rest)]
+    continuations_end_the_message(next, rest, last)
+    prove first_frame(first) == some(frame)
+    prove heard.hear(first) == some(next) by { unfold heard.hear(first) 2 }
+    prove is_ordinary(first) by { unfold is_ordinary(first) 2 }
+    prove bytes[..size] == first + more
+    prove bytes[size..] == rest[more.size..]
+    hearing_goes_on(heard, first, more)
+    ordinary_frames_join(first, more)
+  } else {
+    prove size == 0
+    prove heard.kind is none by { unfold heard.hear(bytes) 2 }
+  }
+}
+
+proof fn nothing_is_partial_between_messages(heard: Heard, bytes: [u8]) {
+  require heard.kind is not none or heard.partial.size == 0
+  decreases bytes.size
+  claim if heard.hear(bytes) is some(last) { last.kind is not none or last.partial.size == 0 }
+
+  if first_frame(bytes) is some(frame)
+      and heard.with_frame(frame.first, frame.payload) is some(next) {
+    nothing_is_partial_between_messages(next, bytes[frame.size..])
+  }
+}
+
+// `skipper` is a client that's given none of the frames before the closing frame.
+proof fn messages_can_be_skipped(heard: Heard, bytes: [u8], last: Heard, skipper: Heard) {
+  require is_ordinary(bytes), heard.hear(bytes) == some(last), skipper.closing == heard.closing
+  decreases bytes.size
+
+  spec run = before_closing(bytes)
+  claim last.messages.size == heard.messages.size + run.final_frames
+    and last.messages[..heard.messages.size] == heard.messages
+  claim last.pings_and_pongs == heard.pings_and_pongs
+  claim is_ordinary(bytes[run.size..])
+  claim skipper.hear(bytes[run.size..]) == Heard { ..skipper, closing: last.closing }
+
+  if first_frame(bytes) is some(frame)
+      and heard.with_frame(frame.first, frame.payload) is some(next) {
+    rest = bytes[frame.size..]
+    if frame.first == 0x88 {
+      prove rest.size == 0 and last == next
+      prove bytes[run.size..] == bytes
+      unfold skipper.hear(bytes) 2
+    } else {
+      messages_can_be_skipped(next, rest, last, skipper)
+      prove bytes[run.size..] == rest[before_closing(rest).size..]
+    }
+  }
+}

@@ -128,15 +128,11 @@ pub fn Outbox.discard_messages(edit self) -> Size {
   spec (front, back) = (@front(), @back())
   proof listener.back_shrinks(@added, front, back)
   start = @unfinished + wire.continuations_size(@ordinary.pending()[@unfinished..])
-  prove @ordinary.pending()[start..] == back[start - @unfinished..]
   (size, count) = wire.measure_messages(@ordinary.pending()[start..])
   if count == 0 { return 0 }
 
   @ordinary.remove_range(start, start + size)
   @added = proof_only(Heard { ..@added, messages: @added.messages[..@added.messages.size - count] })
-  prove @drained + @ordinary.pending()[..@unfinished] + @urgent.pending() == front
-  prove @ordinary.pending()[@unfinished..]
-    == back[..start - @unfinished] + back[start - @unfinished..][size..]
   count
 }
 

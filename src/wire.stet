@@ -93,7 +93,6 @@ pub fn continuations_size(frames: [u8]) -> Size {
   var at: Size = 0
   while at < frames.size and opcode_bits(frames[at]) == Opcode.continuation.bits {
     decreases frames.size - at
-    invariant at <= frames.size and listener.is_ordinary(frames[at..])
     invariant listener.continuations_size(frames) == at + listener.continuations_size(frames[at..])
 
     at += first_frame_size(frames[at..])
@@ -112,7 +111,6 @@ pub fn measure_messages(frames: [u8]) -> (Size, Size) {
   var at: Size = 0, count: Size = 0
   while at < frames.size and opcode_bits(frames[at]) != Opcode.close.bits {
     decreases frames.size - at
-    invariant count <= at <= frames.size and listener.is_ordinary(frames[at..])
     invariant run.size == at + listener.before_closing(frames[at..]).size
     invariant run.final_frames == count + listener.before_closing(frames[at..]).final_frames
 

@@ -118,15 +118,11 @@ pub proof fn back_shrinks(heard: Heard, front: [u8], back: [u8]) {
     and Heard { ..heard, messages: heard.messages[..kept] }.comes_of(front, back[..start] + tail)
   claim if run.size > 0 and heard.closing.size > 0 { tail.size > 0 }
 
-  unfold heard.comes_of(front, back)
   if Heard {}.hear(front) is some(so_far) {
     continuations_end_the_message(so_far, back, heard)
     nothing_is_partial_between_messages(Heard {}, front)
-    nothing_is_partial_between_messages(so_far, back[..start])
     if so_far.hear(back[..start]) is some(between) {
       messages_can_be_skipped(between, back[start..], heard, between)
-      prove Heard { ..between, closing: heard.closing }
-        == Heard { ..heard, messages: heard.messages[..kept] }
       hearing_goes_on(so_far, back[..start], tail)
       ordinary_frames_join(back[..start], tail)
     }
@@ -151,15 +147,10 @@ proof fn continuations_end_the_message(heard: Heard, bytes: [u8], last: Heard) {
     more = rest[..continuations_size(rest)]
     continuations_end_the_message(next, rest, last)
     prove first_frame(first) == some(frame)
-    prove heard.hear(first) == some(next) by { unfold heard.hear(first) 2 }
-    prove is_ordinary(first) by { unfold is_ordinary(first) 2 }
+    prove heard.hear(first) == some(next)
     prove bytes[..size] == first + more
-    prove bytes[size..] == rest[more.size..]
     hearing_goes_on(heard, first, more)
     ordinary_frames_join(first, more)
-  } else {
-    prove size == 0
-    prove heard.kind is none by { unfold heard.hear(bytes) 2 }
   }
 }
 

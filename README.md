@@ -18,7 +18,7 @@ peer sends it two fragments with a ping between them, a closing frame, and one m
     replies: 8a 02 68 69 88 02 03 e8
 
 examples/room.c is the one to start from if your daemon talks too. It relays each message to all its
-peers, the sender included, and closes with 1008 any whose queue is full.
+peers, the sender included, and closes with 1008 any whose queue is full, discarding its backlog.
 
     cc -O2 -Idist/c examples/room.c dist/c/wsassembler_rt.c dist/c/libwsassembler.a -pthread -o dist/room
     python3 examples/guests.py dist/room
@@ -48,6 +48,7 @@ Keep one `wsassembler_Assembler` for each connection. dist/c/wsassembler.h has t
 | `Assembler_ping(&a, payload)` | Queues a ping of up to 125 bytes. |
 | `Assembler_is_ping_unanswered(&a)` | Is true from a ping until a pong with the latest ping's bytes is completed. |
 | `Assembler_close(&a, code, reason)` | Queues the closing frame, with a reason of up to 123 bytes. |
+| `Assembler_discard_messages(&a)` | Discards the messages that haven't begun to leave, and returns how many. |
 | `Assembler_waiting_size(&a)` | Is how many bytes wait for the socket in all. |
 | `Assembler_output(&a)` | Lends the next stretch of them, which is only empty if none wait. |
 | `Assembler_consume_output(&a, count)` | Drops as many of those bytes as the socket took. |
@@ -66,7 +67,11 @@ that applies. Only messages are turned down for room.
 | `full` | Those frames and all the waiting bytes together exceed it. |
 
 - Pings and pongs leave in the order queued, after any frame that's partly drained, and ahead of all
-  the others. So consume what the socket took before you push or ping again. The closing frame is last.
+  the others. So consume what the socket took before you push, ping or discard. The closing frame is
+  last.
+- A discard works in every status, and makes room at once. Pings, pongs and the closing frame stay.
+  So does all of a message of which any byte has been drained, which isn't counted, so a send may
+  still be `full`.
 - While the status is `closing`, go on pushing and draining. No message is delivered, the peer's
   frames are still judged, and its pings are answered until the closing frame begins to leave.
 - Once it's `closed` or `refused`, drain what waits and close the socket. A refusal's code is 1009
@@ -89,7 +94,8 @@ that applies. Only messages are turned down for room.
 
 ## What's proved
 
-These hold of sending, for all settings, however sends, pings, closes, pushes and drains are mixed.
+These hold of sending, for all settings, however sends, pings, closes, discards, pushes and drains
+are mixed. A discarded message counts as turned down.
 
 - A peer that reads all the output gets every accepted message once, whole, in order and with its
   kind, and nothing of one that was turned down. Every frame has no mask and the shortest length.
@@ -98,6 +104,10 @@ These hold of sending, for all settings, however sends, pings, closes, pushes an
 - A message gets just the verdict in the table above, and accepting one never takes the waiting
   bytes over the send limit. A ping or a close is accepted just if it's valid and the status is
   `open`. Whatever is turned down changes nothing.
+- A discard returns just how many messages the peer misses by it, and they're the latest ones. It
+  loses no ping, pong or closing frame, and keeps their order. It leaves alone the status, the message
+  that's arriving and whether the ping is unanswered. If it returns 0 it has changed nothing, and
+  otherwise fewer bytes wait.
 - The stretch that's lent is never empty while something waits.
 - No message is delivered once the daemon has closed.
 
@@ -137,7 +147,9 @@ built either (src/listener.stet), and rests on the claim below the type in src/o
 - Just where a ping or a pong goes among the frames of messages is only tested. So are the byte at
   which a closing connection stops answering pings, the byte at which `push_until_message` stops,
   and which reason a ping or a close is turned down for.
-- What a client may send is src/peer.stet's reading of RFC 6455, and it masks with the plain reader's
+- A discard is proved to take every message that a new ping would go wholly ahead of. That those are
+  all the ones that haven't begun to leave is only tested.
+ src/peer.stet's reading of RFC 6455, and it masks with the plain reader's
   function. That this is the RFC's masking is only tested, as on the RFC's own sample.
 - For a refusal with 1002, which violation the status names is only proved to agree with the plain
   reader. That it's the fitting one is tested.
@@ -160,5 +172,9 @@ the speed, which on one core of a Xeon was about 50 ns for a 60-byte ASCII messa
 for messages of 60 KB. Sending and draining a 60-byte message and a ping took about 150 ns, with
 20,000 messages waiting or 2,000,000. That's an average, since a drain moves what's left of the queue
 once more than that has gone.
+
+A discard reads the header of each waiting message's frames, even those that stay. Sending and
+discarding 2,000,000 lines took about 60 ns for each. With 4 MB of a begun message ahead, a discard
+took 2.5 µs at the default fragment size, but with 5 MB in one-byte fragments it took 13 ms.
 
 slow/release.sh, which the gate doesn't run, tries this page's commands and checks the header.

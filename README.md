@@ -99,21 +99,22 @@ are mixed. A discarded message counts as turned down.
 
 - A peer that reads all the output gets every accepted message once, whole, in order and with its
   kind, and nothing of one that was turned down. Every frame has no mask and the shortest length.
-- The output has a closing frame just if the status isn't `open`. There's only one, and nothing
-  follows it.
-- A message gets just the verdict in the table above, and accepting one never takes the waiting
-  bytes over the send limit. A ping or a close is accepted just if it's valid and the status is
-  `open`. Whatever is turned down changes nothing.
-- A discard returns just how many messages the peer misses by it, and they're the latest ones. It
-  loses no ping, pong or closing frame, and keeps their order. It leaves alone the status, the message
-  that's arriving and whether the ping is unanswered. If it returns 0 it has changed nothing, and
-  otherwise fewer bytes wait.
+- The output has no closing frame while the status is `open`. After that it has exactly one, and
+  nothing follows it.
+- A message gets the verdict in the table above, and accepting one never takes the waiting bytes
+  over the send limit.
+- A ping or a close is accepted exactly when it's valid and the status is `open`. A send, ping or
+  close that isn't accepted changes nothing.
+- A discard returns exactly how many messages it took, and they're the latest ones. If it returns 0
+  it has changed nothing, and otherwise fewer bytes wait.
+- A discard keeps every ping, pong and closing frame, in order. It leaves alone the status, the
+  message that's arriving and whether the ping is unanswered.
 - The stretch that's lent is never empty while something waits.
 - No message is delivered once the daemon has closed.
 
 These hold of receiving, for every limit, however the bytes are cut into pushes, and however little
 of the output is drained at a time. They're proved from end to end for a daemon that only uses `push`
-and drains, which is also lent all its replies at once.
+and drains. Such a daemon is also proved to be lent all its replies at once.
 
 - Every message that a client validly sends within the limit reaches the callback once, whole, in
   order and with its kind, whatever its fragments and masks, and whatever pings and pongs come
@@ -129,8 +130,8 @@ and drains, which is also lent all its replies at once.
 - No bytes from a peer make the library panic, or read or write out of bounds, unless memory runs
   out. Every push ends, if the callback does.
 
-The proof of receiving has two halves, which meet at a plain reader that takes a byte at a time and is never
-built (src/rfc.stet).
+The proof of receiving has two halves, which meet at a plain reader that takes a byte at a time and
+is never built (src/rfc.stet).
 
 | File | What it proves |
 |-|-|
@@ -142,21 +143,25 @@ built either (src/listener.stet), and rests on the claim below the type in src/o
 
 ### Where the proofs stop
 
-- For a daemon that talks, each call is proved to keep in step with the plain reader. That this
-  reader does right after a ping or a close, as in which pong answers a ping, is only tested.
+- For a daemon that also sends, pings, closes, discards or uses `push_until_message`, each call is
+  proved to keep in step with the plain reader. That the rules of receiving still hold after the
+  daemon's own ping or close is only tested, and so is which pong answers a ping.
 - Just where a ping or a pong goes among the frames of messages is only tested. So are the byte at
   which a closing connection stops answering pings, the byte at which `push_until_message` stops,
   and which reason a ping or a close is turned down for.
-- A discard is proved to take every message that a new ping would go wholly ahead of. That those are
-  all the ones that haven't begun to leave is only tested.
- src/peer.stet's reading of RFC 6455, and it masks with the plain reader's
-  function. That this is the RFC's masking is only tested, as on the RFC's own sample.
+- That a discard takes every message that hasn't begun to leave is only tested. One that left some
+  of them waiting, and didn't count them, could still meet the claims.
+- What a client may send is defined by src/peer.stet's reading of RFC 6455. That file and the plain
+  reader share one masking function. That it's the RFC's masking is only tested, as on the RFC's own
+  sample.
 - For a refusal with 1002, which violation the status names is only proved to agree with the plain
   reader. That it's the fitting one is tested.
 - The claims about the callback itself, and that a push ends, are proved with a stand-in written in
   Stet. So a release still prints that `push` has a loop that isn't proved to terminate.
-- They're about the Stet source. The compiler, the generated C and the examples aren't proved, and
-  the daemon has to keep the rules under "Use it".
+- The proofs are about the Stet source. The compiler, the generated C and the examples aren't
+  proved, and the daemon has to keep the rules under "Use it".
+- The proofs of sending end at the bytes that the daemon drains. A peer can still lose some of those,
+  even the closing frame, if the socket is closed before it has read them.
 - A setting or a count that's out of range is checked at run time, on every call.
 
 ## What's only tested

@@ -62,3 +62,57 @@ The room over TCP, a heap for each assembler, and counting memory during calls f
 - **Is a slow discard behind tiny fragments all right?** README.md names this. Behind a begun message
   of 1 MiB, a discard that returns 0 took 2.8 ms with one-byte fragments, 23 µs with 125-byte ones,
   and 0.6 µs with the default.
+
+## 2027-01-07, at cd4db72
+
+The code hasn't changed since the review above, so its bugs and questions stand, and aren't repeated.
+
+### What was tried
+
+This looked at the C boundary and the examples, against the build from `stet release` in a new clone.
+These found nothing:
+
+- Failing each allocation in turn, in random mixes of calls on a heap. All 25,850 stops were caught,
+  and leaked nothing.
+- A callback that sends to assemblers with other heaps or none, one of which runs out of memory;
+  assemblers passed among four threads, also under ThreadSanitizer; and pushing an assembler its own
+  output.
+- 160,000 texts pushed and sent from buffers that begin or end at an unreadable page.
+- test/api.c built with `-O0`, `-flto`, `-static`, hardening flags and the sanitizers.
+- The room over TCP, with 400 peers that cut their frames at random and ping between fragments, of
+  which 40 reset in mid-frame. The rest all heard the same 7,200 lines. A peer that was 6 MB behind
+  and then closed, half-closed or sent a bad frame still got every line.
+- A daemon that never discards ran as many instructions as before the ticket (5ac78b7), comparing
+  two builds from `stet build`.
+
+### Bugs, worst first
+
+1. **An arriving message takes nearly three times the limit, where README.md says to allow twice.**
+   This is minor. It was only seen on a heap that has the daemon's own allocator.
+   - Input: a heap whose `allocate` and `release` serve a pool of 2.5 MiB, and a message limit of
+     1 MiB. `push` one binary frame of 1,048,576 bytes, 1,000 bytes at a time. Send nothing.
+   - Right answer: the message is delivered, since the pool is well over twice the limit.
+   - What it did: the 1,025th push stopped with `OUT_OF_MEMORY`, which loses the assembler. With no
+     bound on the pool, it held 3,075,136 bytes during a call. The peak depends on how the bytes are
+     cut, which a peer can choose: it was 2,237,504 with pieces of 1,460, and 1,573,952 with 16,384.
+
+### For the owner to decide
+
+- **May a daemon send while it holds a lent stretch?** README.md says to consume "before you push,
+  ping or discard", which reads as if a send were safe. Only wsassembler.h says that any change ends
+  the loan. Send "Hello, world", take `output`, and send 200 more bytes: the stretch was then freed
+  memory, and held 14 wrong bytes. A daemon whose writes finish later could give those to a peer.
+- **Should a pong answer a ping that hasn't left?** NOTES.md says that it does. With no draining at
+  all, 1,000 empty pings were each answered by an empty pong that the peer sent unasked, which the
+  RFC allows as a heartbeat. So a peer that reads nothing looks alive, unless the daemon's pings have
+  bytes that it can't guess. README.md doesn't say so.
+- **Should a peer's pings be able to hold back its messages and its closing frame?** The daemon sent
+  "Hi" and closed with 1008. The peer then pinged once before each drain, and each drain took the
+  whole stretch. After a million rounds neither frame had begun to leave. That follows the rules of
+  order, but a daemon that only times out peers that stall would never drop this one.
+- **Should examples/chat.c escape what it prints?** The one text `hi\nclosed: 1000 bye` prints just
+  what the text "hi" and a real close would. A closing reason can forge a `text:` line in the same
+  way. It's the file that daemons start from.
+- **Do the examples linger long enough after a refusal?** A TCP peer that wrote a 3 MiB message at
+  500 KB a second got `EPIPE` after 2 seconds from chat.c, and 3 from the room. It could still read
+  the 1009, but a client that gives up at a failed write wouldn't learn why.

@@ -16,6 +16,7 @@ PYTHONPATH=examples python3 -B test/test_chat.py
 
 link examples/room.c -o tmp/hosts/room
 PYTHONPATH=examples python3 -B test/test_room.py
+PYTHONPATH=examples python3 -B test/test_endings.py
 
 link test/api.c -o tmp/hosts/api
 tmp/hosts/api

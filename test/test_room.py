@@ -7,32 +7,11 @@ from concurrent.futures import ThreadPoolExecutor, wait
 from socket import SO_SNDBUF, SOL_SOCKET
 
 from guests import enter
-from peer import BINARY, CLOSE, CONTINUATION, PING, TEXT, frame
+from hearing import PONG, heard_by
+from peer import BINARY, CLOSE, PING, TEXT, frame
 
 ROOM = "tmp/hosts/room"
 LIMIT = 1 << 20
-PONG = 10
-
-
-def heard_by(guest):
-    """Yields the opcode and payload of each whole message or control frame, until the end."""
-    with guest.makefile("rb") as stream:
-        kind, joined = None, b""
-        while header := stream.read(2):
-            opcode, size = header[0] & 0x7F, header[1]
-            if size >= 126:
-                size = int.from_bytes(stream.read({126: 2, 127: 8}[size]), "big")
-            payload = stream.read(size)
-            assert len(payload) == size
-            if opcode >= CLOSE:
-                yield opcode, payload
-                continue
-            assert (opcode == CONTINUATION) == (kind is not None)
-            kind, joined = kind or opcode, joined + payload
-            if header[0] & 0x80:
-                yield kind, joined
-                kind, joined = None, b""
-        assert kind is None
 
 
 class Room(unittest.TestCase):

@@ -5,12 +5,13 @@ import subprocess
 import time
 import unittest
 from concurrent.futures import ThreadPoolExecutor
-from contextlib import ExitStack, contextmanager
+from contextlib import ExitStack, contextmanager, suppress
+from itertools import product
 
 from hearing import PONG, heard_by
-from peer import CLOSE, PING, TEXT, frame
+from peer import BINARY, CLOSE, PING, TEXT, frame
 
-ROOM = "tmp/hosts/room"
+CHAT, ROOM = "tmp/hosts/chat", "tmp/hosts/room"
 A_FEW_SECONDS = 6
 UNMASKED = b"\x81\x00"
 
@@ -20,12 +21,19 @@ def tcp():
         return socket.create_connection(server.getsockname()), server.accept()[0]
 
 
+def unix():
+    return socket.socketpair()
+
+
 @contextmanager
 def serving(program, connect, count):
     """Gives the running program and its peers, and expects it to end once they have hung up."""
     ours, theirs = zip(*(connect() for _ in range(count)))
     numbers = [connection.fileno() for connection in theirs]
-    daemon = subprocess.Popen([program, *map(str, numbers)], pass_fds=numbers)
+    # The room serves its arguments, and chat its standard input.
+    daemon = subprocess.Popen(
+        [program, *map(str, numbers)], pass_fds=numbers, stdin=theirs[0], stdout=subprocess.DEVNULL
+    )
     try:
         with ExitStack() as stack:
             for guest, connection in zip(ours, theirs):
@@ -68,8 +76,36 @@ def read_slowly(guest, pace, seconds, talk):
     return heard
 
 
+def keeps_quiet(guest):
+    pass
+
+
 def pings(guest):
     guest.sendall(frame(PING, b"p"))
+
+
+def chats(guest):
+    guest.sendall(frame(BINARY, bytes(20_000)))
+
+
+def closes(guest):
+    guest.sendall(frame(*closing(1001)))
+
+
+def babbles(guest):
+    guest.sendall(b"\xff" * 1000)
+
+
+def hangs_up_its_side(guest):
+    # This fails once the other side has hung up too.
+    with suppress(OSError):
+        guest.shutdown(socket.SHUT_WR)
+
+
+TALK = keeps_quiet, pings, chats, closes, babbles, hangs_up_its_side
+LAST_WORDS = {1000: frame(*closing(1000)), 1002: UNMASKED}
+SOCKETS = tcp, unix
+EVERY_ENDING = (ROOM, CHAT), LAST_WORDS, SOCKETS, TALK
 
 
 def a_full_peer_gets_its_1008():
@@ -95,6 +131,64 @@ def a_closed_peer_that_never_hangs_up_is_dropped():
         assert room.wait(A_FEW_SECONDS) == 0
 
 
+def a_slow_peer_gets_all_and_its_closing_frame(program, code, connect, talk):
+    # The closing frame is soon written, but is still on its way when the few seconds are up.
+    size = {tcp: 1_000_000, unix: 100_000}[connect]
+    payloads = [b"%125d" % number for number in range(size // 125)]
+    asked, answered = {ROOM: (TEXT, TEXT), CHAT: (PING, PONG)}[program]
+    with serving(program, connect, 1) as (_, guest):
+        guest.sendall(b"".join(frame(asked, payload) for payload in payloads) + LAST_WORDS[code])
+        heard = read_slowly(guest, 10_000, A_FEW_SECONDS, talk)
+    assert heard == [*((answered, payload) for payload in payloads), closing(code)]
+
+
+def fill_the_queue(talker):
+    """Says more than the room and a socket can hold for a peer that isn't reading."""
+    message, echoes = (BINARY, bytes(1 << 20)), heard_by(talker)
+    for wire in [frame(*message)] * 12:
+        talker.sendall(wire)
+        assert next(echoes) == message
+    return message
+
+
+def a_full_peer_gets_whole_messages_and_its_1008(connect, talk):
+    with serving(ROOM, connect, 2) as (_, talker, idler):
+        message = fill_the_queue(talker)
+        *heard, last = read_slowly(idler, 500_000, A_FEW_SECONDS, talk)
+    assert set(heard) == {message} and last == closing(1008)
+
+
+def a_full_peer_that_pings_faster_than_it_reads_gets_its_1008(connect):
+    def flood(guest, wire):
+        with suppress(OSError):
+            while True:
+                guest.sendall(wire)
+
+    with ThreadPoolExecutor(1) as pool, serving(ROOM, connect, 2) as (_, talker, idler):
+        message = fill_the_queue(talker)
+        pool.submit(flood, idler, frame(PING, bytes(125)) * 1000)
+        heard, deadline = [], time.monotonic() + 30
+        for count, item in enumerate(heard_by(idler)):
+            assert time.monotonic() < deadline
+            if item != (PONG, bytes(125)):
+                heard.append(item)
+            if count % 100 == 0:
+                time.sleep(0.01)
+    assert set(heard[:-1]) == {message} and heard[-1] == closing(1008)
+
+
+def a_peer_that_has_had_it_all_is_dropped(program, code, connect, talk):
+    with serving(program, connect, 1) as (daemon, guest):
+        guest.sendall(LAST_WORDS[code])
+        assert list(heard_by(guest)) == [closing(code)]
+        deadline = time.monotonic() + A_FEW_SECONDS
+        while daemon.poll() is None:
+            assert time.monotonic() < deadline
+            with suppress(ConnectionError):
+                talk(guest)
+            time.sleep(0.5)
+
+
 class Endings(unittest.TestCase):
     def side_by_side(self, cases):
         """Each case is a function and its arguments, and spends most of its time waiting."""
@@ -112,6 +206,18 @@ class Endings(unittest.TestCase):
                 (a_closed_peer_that_never_hangs_up_is_dropped,),
             ]
         )
+
+    def test_a_peer_that_goes_on_reading_gets_everything_whatever_it_sends(self):
+        self.side_by_side(
+            [
+                *product([a_slow_peer_gets_all_and_its_closing_frame], *EVERY_ENDING),
+                *product([a_full_peer_gets_whole_messages_and_its_1008], SOCKETS, TALK),
+                *product([a_full_peer_that_pings_faster_than_it_reads_gets_its_1008], SOCKETS),
+            ]
+        )
+
+    def test_a_peer_that_has_had_everything_is_dropped_whatever_it_sends(self):
+        self.side_by_side([*product([a_peer_that_has_had_it_all_is_dropped], *EVERY_ENDING)])
 
 
 unittest.main()

@@ -28,6 +28,18 @@ Ann says "Hi" and leaves, and then Bob says "Oh" and leaves:
     Ann got: 81 02 48 69 88 02 03 e8
     Bob got: 81 02 48 69 81 02 4f 68 88 02 03 e8
 
+A peer that goes on reading, however slowly, gets all that wasn't discarded and then its closing
+frame, whatever it sends meanwhile. Neither example can see what a TCP peer has read, so both have
+one rule: a peer that doesn't hang up is dropped within about 3 seconds of when its system has
+acknowledged the closing frame. That rule has limits:
+
+- A peer may by then have a receive buffer's worth still to read. If it sends after it's dropped, its
+  connection is reset. Linux still lets it read the rest, though its writes fail, but other systems
+  may not.
+- A peer that stops reading before that is never dropped, since it looks like a slow one.
+- The examples ask Linux what's unacknowledged, by `TIOCOUTQ`. Where that fails, the seconds run from
+  when the closing frame was written, and a slow peer can lose it.
+
 The release proves the claims first, which takes several minutes on a new machine, and its header
 lists them as proved. It still lists one, that the settings never change, as "not proved", though
 `stet prove --list-claims -v` shows that one proved in each method. `stet build` takes the same
@@ -74,8 +86,9 @@ that applies. Only messages are turned down for room.
   still be `full`.
 - While the status is `closing`, go on pushing and draining. No message is delivered, the peer's
   frames are still judged, and its pings are answered until the closing frame begins to leave.
-- Once it's `closed` or `refused`, drain what waits and close the socket. A refusal's code is 1009
-  for an oversized message, 1007 for invalid UTF-8, and else 1002, unless you had already closed.
+- Once it's `closed` or `refused`, drain what waits, and close the socket once that has reached the
+  peer, as the examples do. A refusal's code is 1009 for an oversized message, 1007 for invalid
+  UTF-8, and else 1002, unless you had already closed.
 - A payload is only lent until the callback returns, and the callback mustn't use or free the same
   assembler, even to look at its output. To answer at once, use `push_until_message`.
   Nor may two threads use one at once.

@@ -23,8 +23,8 @@ export const default_fragment_size = 16_384
 export const default_send_limit = 4 << 20
 
 // Once a connection is closed or refused, its status never changes, and further input is ignored.
-// The output then ends with a closing frame, unless that has left, so drain it and close the
-// socket.
+// The output then ends with a closing frame, unless that has left, so drain it, and close the
+// socket once it has reached the peer.
 pub type Status =
   | open
   // The peer sent a closing frame with this code, which is 1005 if it gave none.

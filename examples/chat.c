@@ -4,6 +4,7 @@
 #include <poll.h>
 #include <stdio.h>
 #include <stdlib.h>
+#include <sys/ioctl.h>
 #include <sys/socket.h>
 #include <time.h>
 #include <unistd.h>
@@ -43,9 +44,9 @@ static bool receive(int socket, wsassembler_Assembler *assembler) {
   uint8_t bytes[1 << 14];
   ssize_t size = recv(socket, bytes, sizeof bytes, MSG_DONTWAIT);
   if (size < 0) return can_retry();
-  wsassembler_Status status = wsassembler_Assembler_push(
-      assembler, (wsassembler_Bytes){bytes, (size_t)size}, print_message, stdout);
-  return size > 0 && status.kind == wsassembler_Status_open;
+  wsassembler_Bytes received = {bytes, (size_t)size};
+  wsassembler_Assembler_push(assembler, received, print_message, stdout);
+  return size > 0;
 }
 
 // Writes as much of the queue as the socket takes.
@@ -65,9 +66,11 @@ static void serve(int socket, wsassembler_Assembler *assembler) {
   bool is_reading = true;
   for (;;) {
     size_t waiting = wsassembler_Assembler_output(assembler).size;
-    bool can_read = is_reading && waiting < MAX_WAITING_OUTPUT;
-    if (!is_reading && waiting == 0) return;
+    bool is_open = wsassembler_Assembler_status(assembler).kind == wsassembler_Status_open;
+    if (!(is_reading && is_open) && waiting == 0) return;
 
+    // Input after the end adds no replies, and a peer may not read until it has written that.
+    bool can_read = is_reading && (!is_open || waiting < MAX_WAITING_OUTPUT);
     struct pollfd wanted = {socket, (can_read ? POLLIN : 0) | (waiting > 0 ? POLLOUT : 0), 0};
     if (poll(&wanted, 1, -1) < 0 && !can_retry()) {
       perror("poll");
@@ -78,14 +81,22 @@ static void serve(int socket, wsassembler_Assembler *assembler) {
   }
 }
 
-// Closing a socket that has unread input resets it, and the peer could lose the closing frame.
+// True until the peer's system has acknowledged all that was written. Only Linux answers this.
+static bool is_delivering(int socket) {
+  int size;
+  return ioctl(socket, TIOCOUTQ, &size) == 0 && size > 0;
+}
+
+// Input to a closed socket resets it, and the peer loses all that's still on its way. So the peer's
+// time to hang up only runs once the closing frame has reached it.
 static void linger(int socket) {
   shutdown(socket, SHUT_WR);
   char ignored[1 << 14];
   struct pollfd wanted = {socket, POLLIN, 0};
   time_t deadline = time(NULL) + LINGER_SECONDS;
-  while (time(NULL) < deadline && poll(&wanted, 1, LINGER_SECONDS * 1000) > 0) {
-    if (recv(socket, ignored, sizeof ignored, MSG_DONTWAIT) <= 0) return;
+  while (time(NULL) < deadline) {
+    if (poll(&wanted, 1, 1000) > 0 && recv(socket, ignored, sizeof ignored, MSG_DONTWAIT) <= 0) return;
+    if (is_delivering(socket)) deadline = time(NULL) + LINGER_SECONDS;
   }
 }
 

@@ -6,6 +6,7 @@
 #include <poll.h>
 #include <stdio.h>
 #include <stdlib.h>
+#include <sys/ioctl.h>
 #include <sys/socket.h>
 #include <time.h>
 #include <unistd.h>
@@ -86,13 +87,20 @@ static void drain(Peer *peer) {
   }
 }
 
-// Closing a socket that has unread input resets it, and the peer could lose the closing frame. So
-// once that's written, the peer has a little time to answer and hang up.
+// True until the peer's system has acknowledged all that was written. Only Linux answers this.
+static bool is_delivering(int socket) {
+  int size;
+  return ioctl(socket, TIOCOUTQ, &size) == 0 && size > 0;
+}
+
+// Input to a closed socket resets it, and the peer loses all that's still on its way. So the peer's
+// time to answer and hang up only runs once the closing frame has reached it.
 static void linger_if_ended(Peer *peer) {
   bool is_open = wsassembler_Assembler_status(&peer->assembler).kind == wsassembler_Status_open;
-  if (is_open || waiting(peer) > 0 || peer->deadline != 0) return;
-  shutdown(peer->socket, SHUT_WR);
-  peer->deadline = time(NULL) + LINGER_SECONDS;
+  if (is_open || waiting(peer) > 0) return;
+  bool has_just_ended = peer->deadline == 0;
+  if (has_just_ended) shutdown(peer->socket, SHUT_WR);
+  if (has_just_ended || is_delivering(peer->socket)) peer->deadline = time(NULL) + LINGER_SECONDS;
 }
 
 static bool has_left(const Peer *peer) {

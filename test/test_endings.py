@@ -142,6 +142,17 @@ def a_slow_peer_gets_all_and_its_closing_frame(program, code, connect, talk):
     assert heard == [*((answered, payload) for payload in payloads), closing(code)]
 
 
+def a_dropped_peer_can_still_read_what_its_system_has(program):
+    payloads = [b"%125d" % number for number in range(100)]
+    with serving(program, tcp, 1) as (daemon, guest):
+        guest.sendall(b"".join(frame(PING, payload) for payload in payloads) + UNMASKED)
+        assert daemon.wait(A_FEW_SECONDS) == 0
+        with suppress(BrokenPipeError):
+            while True:
+                pings(guest)
+        assert list(heard_by(guest)) == [*((PONG, payload) for payload in payloads), closing(1002)]
+
+
 def fill_the_queue(talker):
     """Says more than the room and a socket can hold for a peer that isn't reading."""
     message, echoes = (BINARY, bytes(1 << 20)), heard_by(talker)
@@ -217,7 +228,12 @@ class Endings(unittest.TestCase):
         )
 
     def test_a_peer_that_has_had_everything_is_dropped_whatever_it_sends(self):
-        self.side_by_side([*product([a_peer_that_has_had_it_all_is_dropped], *EVERY_ENDING)])
+        self.side_by_side(
+            [
+                *product([a_peer_that_has_had_it_all_is_dropped], *EVERY_ENDING),
+                *product([a_dropped_peer_can_still_read_what_its_system_has], [ROOM, CHAT]),
+            ]
+        )
 
 
 unittest.main()

@@ -1,9 +1,9 @@
 # Notes
 
 ## Open questions
-- Is a message that has begun to leave still "waiting", for a discard? It's taken not to be. A
-  discarded message counts as turned down, and by rule 8 the peer gets nothing of such a one. So a
-  stalled peer may still have the rest of one message to read before the closing frame.
+- May the room stop answering a peer that it has closed? Pongs always go ahead of the closing frame,
+  so one that pings faster than it reads would never get that frame, against rule 13. The room is
+  taken to be allowed to, and stops after 1 MiB of pongs. That figure isn't the owner's.
 
 ## Rules that must always hold
 1. Every message arrives once, whole, in order and as it was sent, however the bytes were cut up.

@@ -19,6 +19,8 @@ peer sends it two fragments with a ping between them, a closing frame, and one m
 
 examples/room.c is the one to start from if your daemon talks too. It relays each message to all its
 peers, the sender included, and closes with 1008 any whose queue is full, discarding its backlog.
+Pongs go ahead of that closing frame, so once such a peer has had 1 MiB more of them, the room ignores
+what it sends.
 
     cc -O2 -Idist/c examples/room.c dist/c/wsassembler_rt.c dist/c/libwsassembler.a -pthread -o dist/room
     python3 examples/guests.py dist/room

@@ -19,6 +19,9 @@ enum {
   // Replies have no limit, so a peer isn't read from while this much waits. Messages alone never
   // reach it, so a peer that's only behind still has its pings answered.
   MAX_WAITING_OUTPUT = wsassembler_default_send_limit + (1 << 16),
+  // Pongs go ahead of the closing frame, so a peer that's being closed is only given this many bytes
+  // of them. Otherwise one that pings faster than it reads would never get that frame.
+  MAX_LATE_REPLIES = 1 << 20,
   POLICY_VIOLATION = 1008,
   LINGER_SECONDS = 2,
 };
@@ -27,6 +30,8 @@ typedef struct {
   int socket;
   wsassembler_Assembler assembler;
   bool has_stopped_sending;
+  // How many bytes of replies it has been given since it was closed.
+  int64_t late_replies;
   // When to give up on its hanging up. This is 0 until the closing frame has been written.
   time_t deadline;
 } Peer;
@@ -41,6 +46,10 @@ static bool can_retry(void) { return errno == EAGAIN || errno == EWOULDBLOCK || 
 
 static int64_t waiting(const Peer *peer) {
   return wsassembler_Assembler_waiting_size(&peer->assembler);
+}
+
+static bool is_open(const Peer *peer) {
+  return wsassembler_Assembler_status(&peer->assembler).kind == wsassembler_Status_open;
 }
 
 static bool can_read(const Peer *peer) {
@@ -63,6 +72,10 @@ static void receive(Room *room, Peer *peer) {
   uint8_t bytes[1 << 14];
   ssize_t size = recv(peer->socket, bytes, sizeof bytes, MSG_DONTWAIT);
   if (size == 0 || (size < 0 && !can_retry())) peer->has_stopped_sending = true;
+  if (peer->late_replies >= MAX_LATE_REPLIES) return;
+
+  bool is_late = !is_open(peer);
+  int64_t was_waiting = waiting(peer);
   for (ssize_t at = 0; at < size;) {
     wsassembler_Bytes rest = {bytes + at, (size_t)(size - at)};
     wsassembler_Pushed pushed = wsassembler_Assembler_push_until_message(&peer->assembler, rest);
@@ -70,6 +83,7 @@ static void receive(Room *room, Peer *peer) {
     if (pushed.message.is_some) relay(room, &pushed.message.value);
     wsassembler_drop_Pushed(&pushed);
   }
+  if (is_late) peer->late_replies += waiting(peer) - was_waiting;
 }
 
 // Writes as much of the queue as the socket takes, a stretch at a time.
@@ -96,8 +110,7 @@ static bool is_delivering(int socket) {
 // Input to a closed socket resets it, and the peer loses all that's still on its way. So the peer's
 // time to answer and hang up only runs once the closing frame has reached it.
 static void linger_if_ended(Peer *peer) {
-  bool is_open = wsassembler_Assembler_status(&peer->assembler).kind == wsassembler_Status_open;
-  if (is_open || waiting(peer) > 0) return;
+  if (is_open(peer) || waiting(peer) > 0) return;
   bool has_just_ended = peer->deadline == 0;
   if (has_just_ended) shutdown(peer->socket, SHUT_WR);
   if (has_just_ended || is_delivering(peer->socket)) peer->deadline = time(NULL) + LINGER_SECONDS;

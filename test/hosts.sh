@@ -23,3 +23,7 @@ tmp/hosts/api
 
 link test/load.c -o tmp/hosts/load
 tmp/hosts/load
+
+# Without spans, each small block comes from the test's allocator too.
+link -Dwsassembler_WITHOUT_SPANS test/lifetimes.c -o tmp/hosts/lifetimes
+tmp/hosts/lifetimes

@@ -1,0 +1,81 @@
+// Tests that a daemon that does as README.md says never uses freed memory.
+#include <stddef.h>
+#include <sys/mman.h>
+
+#include "client.h"
+
+// Each block has pages of its own, which are never reused. So any use of it once it's freed, or a
+// second free, ends the test with SIGSEGV.
+static void *allocate(void *context, size_t size) {
+  (void)context;
+  size += sizeof(max_align_t);
+  max_align_t *start = mmap(NULL, size, PROT_READ | PROT_WRITE, MAP_PRIVATE | MAP_ANONYMOUS, -1, 0);
+  EXPECT(start != MAP_FAILED);
+  *(size_t *)start = size;
+  return start + 1;
+}
+
+static void release(void *context, void *block) {
+  (void)context;
+  max_align_t *start = (max_align_t *)block - 1;
+  int flags = MAP_PRIVATE | MAP_ANONYMOUS | MAP_FIXED;
+  EXPECT(mmap(start, *(size_t *)start, PROT_NONE, flags, -1, 0) == start);
+}
+
+typedef struct { wsassembler_Heap heap; wsassembler_Assembler assembler; bool is_lost; } Peer;
+
+static void relay(Peer *peers, size_t count, Peer *sender, wsassembler_Pushed *pushed) {
+  wsassembler_Message *message = &pushed->message.value;
+  wsassembler_Bytes payload = {message->payload.data, message->payload.size};
+  for (Peer *volatile peer = peers; peer < peers + count; peer++) {
+    peer->is_lost = wsassembler_TRY(&peer->heap, wsassembler_Assembler_send(&peer->assembler, message->kind, payload));
+  }
+  wsassembler_TRY(&sender->heap, wsassembler_drop_Pushed(pushed));
+}
+
+enum { MAX_SIZE = 16384 };
+static uint8_t filler[MAX_SIZE], wire[MAX_SIZE + MAX_HEADER_SIZE];
+
+// Calls one of the assembler's methods with its heap, and notes whether that lost it.
+#define CALL(peer, ...) ((peer)->is_lost = wsassembler_TRY(&(peer)->heap, __VA_ARGS__))
+
+static void join(Peer *peer) {
+  *peer = (Peer){.heap = {.allocate = allocate, .release = release}};
+  EXPECT(!CALL(peer, wsassembler_Assembler_new(MAX_SIZE, &peer->assembler)));
+}
+
+static void leave(Peer *peer) {
+  CALL(peer, wsassembler_drop_Assembler(&peer->assembler));
+  EXPECT(peer->heap.size == 0);
+}
+
+// Has the sender's peer send this much filler, and relays that unless the push loses the sender.
+static bool say(Peer *peers, size_t count, Peer *sender, size_t size) {
+  wsassembler_Bytes bytes = {wire, put_frame(wire, FINAL | BINARY, filler, size)};
+  wsassembler_Pushed pushed;
+  if (CALL(sender, pushed = wsassembler_Assembler_push_until_message(&sender->assembler, bytes))) {
+    return false;
+  }
+  EXPECT(pushed.message.is_some);
+  relay(peers, count, sender, &pushed);
+  return true;
+}
+
+static void a_message_is_relayed_whole_though_its_senders_heap_runs_out(void) {
+  Peer peers[2], *a = &peers[0], *b = &peers[1];
+  join(a), join(b);
+  a->heap.limit = 1 << 20;
+  while (!a->is_lost) {
+    EXPECT(say(peers, 2, a, 1000));
+    wsassembler_Bytes output = wsassembler_Assembler_output(&b->assembler);
+    EXPECT(output.size == 1004 && memcmp(output.data, "\x82\x7e\x03\xe8", 4) == 0);
+    EXPECT(memcmp(output.data + 4, filler, 1000) == 0);
+    EXPECT(!CALL(b, wsassembler_Assembler_consume_output(&b->assembler, 1004)));
+  }
+  leave(a), leave(b);
+}
+
+int main(void) {
+  memset(filler, 0x6d, sizeof filler);
+  a_message_is_relayed_whole_though_its_senders_heap_runs_out();
+}

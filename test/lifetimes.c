@@ -4,10 +4,17 @@
 
 #include "client.h"
 
+// Each bit says whether to refuse one of the coming allocations, starting with the lowest.
+static uint64_t refusals;
+
 // Each block has pages of its own, which are never reused. So any use of it once it's freed, or a
 // second free, ends the test with SIGSEGV.
 static void *allocate(void *context, size_t size) {
   (void)context;
+  bool is_refused = refusals & 1;
+  refusals >>= 1;
+  if (is_refused) return NULL;
+
   size += sizeof(max_align_t);
   max_align_t *start = mmap(NULL, size, PROT_READ | PROT_WRITE, MAP_PRIVATE | MAP_ANONYMOUS, -1, 0);
   EXPECT(start != MAP_FAILED);
@@ -75,7 +82,51 @@ static void a_message_is_relayed_whole_though_its_senders_heap_runs_out(void) {
   leave(a), leave(b);
 }
 
+// Expects each peer that is left to get every message whole.
+static bool relaying_loses_a_peer(size_t size, uint64_t failures) {
+  enum { COUNT = 3, ROUNDS = 6 };
+  Peer peers[COUNT];
+  for (int i = 0; i < COUNT; i++) join(&peers[i]);
+  refusals = failures;
+  size_t said = 0;
+  for (int round = 0; round < ROUNDS; round++) {
+    Peer *sender = &peers[round % COUNT];
+    if (!sender->is_lost) said += say(peers, COUNT, sender, size);
+  }
+  refusals = 0;
+
+  int lost = 0;
+  size_t header_size = size < 126 ? 2 : 4, frame_size = header_size + size;
+  for (int i = 0; i < COUNT; i++) {
+    lost += peers[i].is_lost;
+    if (!peers[i].is_lost) {
+      wsassembler_Bytes output = wsassembler_Assembler_output(&peers[i].assembler);
+      EXPECT(output.size == said * frame_size);
+      for (size_t at = 0; at < output.size; at += frame_size) {
+        EXPECT(memcmp(output.data + at + header_size, filler, size) == 0);
+      }
+    }
+    leave(&peers[i]);
+  }
+  EXPECT(lost <= __builtin_popcountll(failures));
+  return lost > 0;
+}
+
+// Every pair of allocations fails in turn, in any peer's push or send.
+static void every_peer_that_is_left_gets_every_message_whichever_heaps_run_out(void) {
+  const size_t sizes[] = {1, 60, 1000, MAX_SIZE};
+  for (int i = 0; i < 4; i++) {
+    for (int last = 0; relaying_loses_a_peer(sizes[i], 1ull << last); last++) {
+      EXPECT(last < 63);
+      for (int first = 0; first < last; first++) {
+        EXPECT(relaying_loses_a_peer(sizes[i], 1ull << first | 1ull << last));
+      }
+    }
+  }
+}
+
 int main(void) {
   memset(filler, 0x6d, sizeof filler);
+  every_peer_that_is_left_gets_every_message_whichever_heaps_run_out();
   a_message_is_relayed_whole_though_its_senders_heap_runs_out();
 }

@@ -22,6 +22,7 @@
 11. A discard returns exactly how many messages it discarded.
 12. No ping, pong or closing frame is ever discarded.
 13. A peer that goes on reading gets its closing frame from the room.
+14. A daemon that does as README.md says never uses freed memory.
 
 ## Other rules
 - Frames are those of RFC 6455, from a client, with no extensions. So a frame that has no mask, or

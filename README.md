@@ -57,7 +57,7 @@ Keep one `wsassembler_Assembler` for each connection. dist/c/wsassembler.h has t
 | `Assembler_with_settings(max_message_size, fragment_size, send_limit, &a)` | The same, with a fragment size from 1 to 2^56 in place of `default_fragment_size` (16,384), and a send limit from 0 to 2^56 in place of `default_send_limit` (4 MiB). |
 | `Assembler_push(&a, bytes, on_message, context)` | Takes all the bytes, cut anywhere, calls `on_message(context, kind, payload)` for each whole message, and returns the status. |
 | `Assembler_push_until_message(&a, bytes)` | Stops after a message, so that you can answer before you push the rest. Returns that message and how many bytes it `used`, which is all of them if there's no message. |
-| `drop_Pushed(&pushed)` | Frees that result. Until then the message is your own copy, which you can send to any peer. |
+| `drop_Pushed(&pushed)` | Frees that result. Its message is a copy, which you can send to any peer until then, or until its [heap](#heaps) is lost. |
 | `Assembler_send(&a, kind, payload)` | Queues a copy of a message, cut at the fragment size. |
 | `Assembler_ping(&a, payload)` | Queues a ping of up to 125 bytes. |
 | `Assembler_is_ping_unanswered(&a)` | Is true from a ping until a pong with the latest ping's bytes is completed. |
@@ -103,9 +103,39 @@ that applies. Only messages are turned down for room.
 - A setting or a count that's out of range aborts the process, as does running out of memory. So
   don't pass a socket's -1 as a count, or more than was lent.
 - `wsassembler_TRY`, in wsassembler_rt.h, catches those, but the assembler is then lost. Don't use it
-  or drop it, which could corrupt memory. To have its memory freed, give each assembler a heap of its
-  own, and use that in every call that makes, changes or drops it, as test/api.c does, and to drop
-  what its `push_until_message` returned.
+  or drop it, which could corrupt memory.
+
+### Heaps
+
+To have a lost assembler's memory freed, give each assembler a heap of its own. Use that in every call
+that makes, changes or drops it, and to drop what its `push_until_message` returned.
+
+A call that stops frees all that's in its heap, as does `wsassembler_free_heap`. **Every message from
+that assembler's `push_until_message` is lost with it,** so don't read, send or drop one afterward. To
+keep a message past another call on its sender, copy it into your own memory first. To relay one
+without a copy, send it to its sender last:
+
+```c
+typedef struct { wsassembler_Heap heap; wsassembler_Assembler assembler; bool is_lost; } Peer;
+
+// This leaves out what to do about the verdict, for which see examples/room.c.
+void send_to(Peer *peer, const wsassembler_Message *message) {
+  if (peer->is_lost) return;
+  wsassembler_Bytes payload = {message->payload.data, message->payload.size};
+  wsassembler_TryStatus status =
+      wsassembler_TRY(&peer->heap, wsassembler_Assembler_send(&peer->assembler, message->kind, payload));
+  peer->is_lost = status != wsassembler_RETURNED;
+}
+
+// Sends the message that a push returned to all the peers, and drops it.
+void relay(Peer *peers, size_t count, Peer *sender, wsassembler_Pushed *pushed) {
+  for (size_t i = 0; i < count; i++) {
+    if (&peers[i] != sender) send_to(&peers[i], &pushed->message.value);
+  }
+  send_to(sender, &pushed->message.value);
+  if (!sender->is_lost) wsassembler_TRY(&sender->heap, wsassembler_drop_Pushed(pushed));
+}
+```
 
 ## What's proved
 

@@ -46,7 +46,9 @@ pub type Verdict =
   // Those frames and all the waiting bytes together exceed it.
   | full
 
-// A whole message. Its bytes are the daemon's own, so no use of any assembler disturbs them.
+// A whole message. Its bytes are a copy, in the heap of the push that returned it, if that had one.
+// Any call that stops with that heap frees them, and the message then mustn't be read, sent or
+// dropped. So relay it to its sender last, or copy it first.
 pub data Message { kind: Kind, payload: List<u8> }
 
 // How many bytes a push took, and the message that the last of them completed, if it did.
@@ -253,7 +255,8 @@ export fn Assembler.push(edit self, bytes: [u8], on_message: fn(Kind, [u8])) -> 
 }
 
 // Like `push`, but stops after a message, so that the daemon can answer before it pushes the rest.
-// If there's no message, it has used all the bytes. The result has to be dropped.
+// If there's no message, it has used all the bytes. The result has to be dropped, with the same
+// heap, unless that heap has been lost and has freed it.
 export fn Assembler.push_until_message(edit self, bytes: [u8]) -> Pushed {
   claim result.used <= bytes.size and (result.message is not none or result.used == bytes.size)
   claim @outbox.only_replied_since(old @outbox)

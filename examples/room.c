@@ -56,6 +56,7 @@ static bool can_read(const Peer *peer) {
   return !peer->has_stopped_sending && waiting(peer) < MAX_WAITING_OUTPUT;
 }
 
+// If you give each peer a heap, send to the sender last, as README.md shows.
 static void relay(Room *room, const wsassembler_Message *message) {
   wsassembler_Bytes payload = {message->payload.data, message->payload.size};
   for (size_t i = 0; i < room->count; i++) {

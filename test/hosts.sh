@@ -6,6 +6,9 @@ set -eu
 mkdir -p tmp/hosts
 stet build --lib c wsassembler.stet -o tmp/hosts/c
 
+# README.md's samples of C are tested just as they're printed.
+sed -n '/^```c$/,/^```$/{/^```/!p;}' README.md >tmp/hosts/c/readme.h
+
 link() {
   cc -O2 -Wall -Wextra -Werror -Itmp/hosts/c "$@" \
     tmp/hosts/c/wsassembler_rt.c tmp/hosts/c/libwsassembler.a -pthread

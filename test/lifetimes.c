@@ -3,6 +3,7 @@
 #include <sys/mman.h>
 
 #include "client.h"
+#include "readme.h"
 
 // Each bit says whether to refuse one of the coming allocations, starting with the lowest.
 static uint64_t refusals;
@@ -27,17 +28,6 @@ static void release(void *context, void *block) {
   max_align_t *start = (max_align_t *)block - 1;
   int flags = MAP_PRIVATE | MAP_ANONYMOUS | MAP_FIXED;
   EXPECT(mmap(start, *(size_t *)start, PROT_NONE, flags, -1, 0) == start);
-}
-
-typedef struct { wsassembler_Heap heap; wsassembler_Assembler assembler; bool is_lost; } Peer;
-
-static void relay(Peer *peers, size_t count, Peer *sender, wsassembler_Pushed *pushed) {
-  wsassembler_Message *message = &pushed->message.value;
-  wsassembler_Bytes payload = {message->payload.data, message->payload.size};
-  for (Peer *volatile peer = peers; peer < peers + count; peer++) {
-    peer->is_lost = wsassembler_TRY(&peer->heap, wsassembler_Assembler_send(&peer->assembler, message->kind, payload));
-  }
-  wsassembler_TRY(&sender->heap, wsassembler_drop_Pushed(pushed));
 }
 
 enum { MAX_SIZE = 16384 };

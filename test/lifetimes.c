@@ -115,8 +115,46 @@ static void every_peer_that_is_left_gets_every_message_whichever_heaps_run_out(v
   }
 }
 
+// A write that has begun, and what the peer has had from those that have finished.
+typedef struct {
+  wsassembler_Bytes pending;
+  uint8_t written[1 << 20];
+  size_t written_size;
+} Writer;
+
+static void begin_write(Peer *peer, Writer *writer, size_t most) {
+  writer->pending = wsassembler_Assembler_output(&peer->assembler);
+  if (writer->pending.size > most) writer->pending.size = most;
+}
+
+static void finish_write(Peer *peer, Writer *writer) {
+  size_t size = writer->pending.size;
+  if (size > 0) memcpy(writer->written + writer->written_size, writer->pending.data, size);
+  writer->written_size += size;
+  writer->pending.size = 0;
+  EXPECT(!CALL(peer, wsassembler_Assembler_consume_output(&peer->assembler, size)));
+}
+
+static void a_write_may_finish_after_a_send(void) {
+  static Writer writer;
+  Peer peer;
+  join(&peer);
+  wsassembler_Bytes hello = {(const uint8_t *)"Hello, world", 12}, more = {filler, 200};
+  EXPECT(!CALL(&peer, wsassembler_Assembler_send(&peer.assembler, wsassembler_Kind_text, hello)));
+  begin_write(&peer, &writer, MAX_SIZE);
+  EXPECT(!CALL(&peer, wsassembler_Assembler_send(&peer.assembler, wsassembler_Kind_binary, more)));
+  finish_write(&peer, &writer);
+  begin_write(&peer, &writer, MAX_SIZE);
+  finish_write(&peer, &writer);
+
+  EXPECT(writer.written_size == 18 + 200 && memcmp(writer.written + 18, filler, 200) == 0);
+  EXPECT(memcmp(writer.written, "\x81\x0cHello, world\x82\x7e\x00\xc8", 18) == 0);
+  leave(&peer);
+}
+
 int main(void) {
   memset(filler, 0x6d, sizeof filler);
-  every_peer_that_is_left_gets_every_message_whichever_heaps_run_out();
   a_message_is_relayed_whole_though_its_senders_heap_runs_out();
+  every_peer_that_is_left_gets_every_message_whichever_heaps_run_out();
+  a_write_may_finish_after_a_send();
 }

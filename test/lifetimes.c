@@ -152,9 +152,84 @@ static void a_write_may_finish_after_a_send(void) {
   leave(&peer);
 }
 
+typedef enum { SEND, CLOSE_FIRST, PING_FIRST, DISCARD, PUSH, PUSH_UNTIL_MESSAGE, CHANGES } Change;
+
+static void ignore(void *context, wsassembler_Kind kind, wsassembler_Bytes payload) {
+  (void)context, (void)kind, (void)payload;
+}
+
+static void make_change(wsassembler_Assembler *assembler, Change change, size_t size) {
+  wsassembler_Bytes message = {filler, size}, control = {filler, size % 124};
+  wsassembler_Bytes ping = {wire, put_frame(wire, FINAL | PING, control.data, control.size)};
+  if (change == SEND) wsassembler_Assembler_send(assembler, wsassembler_Kind_binary, message);
+  if (change == CLOSE_FIRST) wsassembler_Assembler_close(assembler, 1000, control);
+  if (change == PING_FIRST) wsassembler_Assembler_ping(assembler, control);
+  if (change == DISCARD) wsassembler_Assembler_discard_messages(assembler);
+  if (change == PUSH) wsassembler_Assembler_push(assembler, ping, ignore, NULL);
+  if (change == PUSH_UNTIL_MESSAGE) wsassembler_Assembler_push_until_message(assembler, ping);
+}
+
+static void change_peer(Peer *peer, Change change, size_t size) {
+  EXPECT(!CALL(peer, make_change(&peer->assembler, change, size)));
+}
+
+// Two daemons make the same calls, and one's writes finish at once.
+static void late_writes_give_the_peer_the_same_bytes(unsigned seed) {
+  static Writer late_writer, prompt_writer;
+  late_writer.written_size = prompt_writer.written_size = 0;
+  Peer late, prompt;
+  join(&late), join(&prompt);
+  srand(seed);
+  for (int step = 0; step < 40; step++) {
+    size_t size = rand() % (MAX_SIZE >> rand() % 12);
+    if (rand() % 3 == 0) {
+      finish_write(&late, &late_writer);
+      begin_write(&late, &late_writer, size);
+      begin_write(&prompt, &prompt_writer, size);
+      finish_write(&prompt, &prompt_writer);
+    }
+    Change change = rand() % 2 ? SEND : rand() % CHANGES;
+    if (change >= PING_FIRST) finish_write(&late, &late_writer);
+    change_peer(&late, change, size);
+    change_peer(&prompt, change, size);
+  }
+  finish_write(&late, &late_writer);
+
+  EXPECT(late_writer.written_size == prompt_writer.written_size);
+  EXPECT(memcmp(late_writer.written, prompt_writer.written, late_writer.written_size) == 0);
+  leave(&late), leave(&prompt);
+}
+
+static void a_loan_outlasts_every_call_that_does_not_change_its_assembler(void) {
+  Peer peer, other;
+  join(&peer), join(&other);
+  wsassembler_Assembler *assembler = &peer.assembler;
+  wsassembler_Bytes message = {wire, put_frame(wire, FINAL | TEXT, "Hi", 2)};
+  wsassembler_Pushed pushed;
+  EXPECT(!CALL(&peer, pushed = wsassembler_Assembler_push_until_message(assembler, message)));
+  wsassembler_Bytes closing = {wire, put_frame(wire, FINAL | CLOSE, "\x03\xe8" "bye", 5)};
+  EXPECT(!CALL(&peer, wsassembler_Assembler_push(assembler, closing, ignore, NULL)));
+
+  wsassembler_Bytes output = wsassembler_Assembler_output(assembler);
+  wsassembler_Bytes reason = wsassembler_Assembler_close_reason(assembler);
+  EXPECT(wsassembler_Assembler_output(assembler).size == 4);
+  EXPECT(wsassembler_Assembler_close_reason(assembler).size == 3);
+  EXPECT(wsassembler_Assembler_waiting_size(assembler) == 4);
+  EXPECT(wsassembler_Assembler_status(assembler).closed == 1000);
+  EXPECT(!wsassembler_Assembler_is_ping_unanswered(assembler));
+  EXPECT(!CALL(&peer, wsassembler_drop_Pushed(&pushed)));
+  refusals = 1;
+  EXPECT(CALL(&other, wsassembler_Assembler_send(&other.assembler, wsassembler_Kind_text, reason)));
+
+  EXPECT(memcmp(output.data, "\x88\x02\x03\xe8", 4) == 0 && memcmp(reason.data, "bye", 3) == 0);
+  leave(&peer), leave(&other);
+}
+
 int main(void) {
   memset(filler, 0x6d, sizeof filler);
   a_message_is_relayed_whole_though_its_senders_heap_runs_out();
   every_peer_that_is_left_gets_every_message_whichever_heaps_run_out();
+  a_loan_outlasts_every_call_that_does_not_change_its_assembler();
+  for (unsigned seed = 1; seed <= 2000; seed++) late_writes_give_the_peer_the_same_bytes(seed);
   a_write_may_finish_after_a_send();
 }

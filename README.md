@@ -81,8 +81,7 @@ that applies. Only messages are turned down for room.
 | `full` | Those frames and all the waiting bytes together exceed it. |
 
 - Pings and pongs leave in the order queued, after any frame that's partly drained, and ahead of all
-  the others. So consume what the socket took before you push, ping or discard. The closing frame is
-  last.
+  the others. The closing frame is last.
 - A discard works in every status, and makes room at once. Pings, pongs and the closing frame stay.
   So does all of a message of which any byte has been drained, which isn't counted, so a send may
   still be `full`.
@@ -91,9 +90,8 @@ that applies. Only messages are turned down for room.
 - Once it's `closed` or `refused`, drain what waits, and close the socket once that has reached the
   peer, as the examples do. A refusal's code is 1009 for an oversized message, 1007 for invalid
   UTF-8, and else 1002, unless you had already closed.
-- A payload is only lent until the callback returns, and the callback mustn't use or free the same
-  assembler, even to look at its output. To answer at once, use `push_until_message`.
-  Nor may two threads use one at once.
+- The callback mustn't use or free the same assembler, even to look at its output. To answer at once,
+  use `push_until_message`. Nor may two threads use one at once.
 - A message that's arriving may hold twice its size in memory, so allow for twice the limit, and for
   the copy that `push_until_message` makes. A backlog may hold four times the send limit.
 - Replies have no limit. Stop reading from a peer while too many bytes wait, as the examples do.
@@ -104,6 +102,36 @@ that applies. Only messages are turned down for room.
   don't pass a socket's -1 as a count, or more than was lent.
 - `wsassembler_TRY`, in wsassembler_rt.h, catches those, but the assembler is then lost. Don't use it
   or drop it, which could corrupt memory.
+
+### Loans
+
+| What's lent | What ends the loan |
+|-|-|
+| A callback's payload | The callback's return. |
+| The stretch from `output`, and the reason from `close_reason` | Any `push`, `push_until_message`, `send`, `ping`, `close`, `discard_messages`, `consume_output` or `drop_Assembler` of that assembler, whatever it returns. |
+
+Losing the assembler or its heap ends them too, and nothing else does. Don't pass a loan to a call that
+ends it. Consume what the socket took before you make any of those other calls, since the count has to
+be of the stretch that was lent.
+
+If your writes finish later, as with io_uring or libuv, never give them the stretch. Copy it into a
+buffer of your own, consume it at once, and write from that buffer. Any call is then safe while the
+write goes on.
+
+```c
+// Returns how many bytes it moved to the buffer. Write all of those before you call it again.
+size_t take_output(wsassembler_Assembler *assembler, uint8_t *buffer, size_t buffer_size) {
+  wsassembler_Bytes output = wsassembler_Assembler_output(assembler);
+  size_t size = output.size < buffer_size ? output.size : buffer_size;
+  if (size > 0) memcpy(buffer, output.data, size);
+  wsassembler_Assembler_consume_output(assembler, size);
+  return size;
+}
+```
+
+That changes the assembler, so call it with the assembler's heap, if it has one. The buffer's bytes
+count as drained: a discard can't reach them, and `waiting_size` leaves them out. So don't close the
+socket until they've been written too.
 
 ### Heaps
 

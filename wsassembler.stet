@@ -172,7 +172,7 @@ export fn Assembler.status(self) -> Status {
 }
 
 // Returns the reason in the peer's closing frame, which is UTF-8, or no bytes if there wasn't one.
-// It's only lent until the assembler is next changed.
+// It's lent just as long as `output` is.
 export fn Assembler.close_reason(self) -> [u8] {
   claim result == @reader().close_reason
 
@@ -425,7 +425,9 @@ export fn Assembler.discard_messages(edit self) -> Size {
 export fn Assembler.waiting_size(self) -> Size { @outbox.waiting_size() }
 
 // Returns the next stretch of the bytes that wait for the socket, which is only empty if none do.
-// It's only lent until the assembler is next changed.
+// It's only lent until the next push, send, ping, close, discard or consume, whatever that returns,
+// or until the assembler is dropped or lost. For a write that finishes later, copy it, and consume
+// it at once.
 export fn Assembler.output(self) -> [u8] {
   claim result.size <= @waiting_size() and (result.size > 0 or @waiting_size() == 0)
   claim if not @outbox.has_backlog() { result.size == @waiting_size() }

@@ -33,7 +33,7 @@ static void release(void *context, void *block) {
 enum { MAX_SIZE = 16384 };
 static uint8_t filler[MAX_SIZE], wire[MAX_SIZE + MAX_HEADER_SIZE];
 
-// Calls one of the assembler's methods with its heap, and notes whether that lost it.
+// Makes a call with the peer's heap, and notes and gives whether that lost its assembler.
 #define CALL(peer, ...) ((peer)->is_lost = wsassembler_TRY(&(peer)->heap, __VA_ARGS__))
 
 static void join(Peer *peer) {
@@ -117,22 +117,18 @@ static void every_peer_that_is_left_gets_every_message_whichever_heaps_run_out(v
 
 // A write that has begun, and what the peer has had from those that have finished.
 typedef struct {
-  wsassembler_Bytes pending;
-  uint8_t written[1 << 20];
-  size_t written_size;
+  uint8_t pending[MAX_SIZE], written[1 << 20];
+  size_t pending_size, written_size;
 } Writer;
 
 static void begin_write(Peer *peer, Writer *writer, size_t most) {
-  writer->pending = wsassembler_Assembler_output(&peer->assembler);
-  if (writer->pending.size > most) writer->pending.size = most;
+  EXPECT(!CALL(peer, writer->pending_size = take_output(&peer->assembler, writer->pending, most)));
 }
 
-static void finish_write(Peer *peer, Writer *writer) {
-  size_t size = writer->pending.size;
-  if (size > 0) memcpy(writer->written + writer->written_size, writer->pending.data, size);
-  writer->written_size += size;
-  writer->pending.size = 0;
-  EXPECT(!CALL(peer, wsassembler_Assembler_consume_output(&peer->assembler, size)));
+static void finish_write(Writer *writer) {
+  memcpy(writer->written + writer->written_size, writer->pending, writer->pending_size);
+  writer->written_size += writer->pending_size;
+  writer->pending_size = 0;
 }
 
 static void a_write_may_finish_after_a_send(void) {
@@ -143,16 +139,16 @@ static void a_write_may_finish_after_a_send(void) {
   EXPECT(!CALL(&peer, wsassembler_Assembler_send(&peer.assembler, wsassembler_Kind_text, hello)));
   begin_write(&peer, &writer, MAX_SIZE);
   EXPECT(!CALL(&peer, wsassembler_Assembler_send(&peer.assembler, wsassembler_Kind_binary, more)));
-  finish_write(&peer, &writer);
+  finish_write(&writer);
   begin_write(&peer, &writer, MAX_SIZE);
-  finish_write(&peer, &writer);
+  finish_write(&writer);
 
   EXPECT(writer.written_size == 18 + 200 && memcmp(writer.written + 18, filler, 200) == 0);
   EXPECT(memcmp(writer.written, "\x81\x0cHello, world\x82\x7e\x00\xc8", 18) == 0);
   leave(&peer);
 }
 
-typedef enum { SEND, CLOSE_FIRST, PING_FIRST, DISCARD, PUSH, PUSH_UNTIL_MESSAGE, CHANGES } Change;
+typedef enum { SEND, OWN_CLOSE, OWN_PING, DISCARD, PUSH, PUSH_UNTIL_MESSAGE, CHANGES } Change;
 
 static void ignore(void *context, wsassembler_Kind kind, wsassembler_Bytes payload) {
   (void)context, (void)kind, (void)payload;
@@ -162,8 +158,8 @@ static void make_change(wsassembler_Assembler *assembler, Change change, size_t 
   wsassembler_Bytes message = {filler, size}, control = {filler, size % 124};
   wsassembler_Bytes ping = {wire, put_frame(wire, FINAL | PING, control.data, control.size)};
   if (change == SEND) wsassembler_Assembler_send(assembler, wsassembler_Kind_binary, message);
-  if (change == CLOSE_FIRST) wsassembler_Assembler_close(assembler, 1000, control);
-  if (change == PING_FIRST) wsassembler_Assembler_ping(assembler, control);
+  if (change == OWN_CLOSE) wsassembler_Assembler_close(assembler, 1000, control);
+  if (change == OWN_PING) wsassembler_Assembler_ping(assembler, control);
   if (change == DISCARD) wsassembler_Assembler_discard_messages(assembler);
   if (change == PUSH) wsassembler_Assembler_push(assembler, ping, ignore, NULL);
   if (change == PUSH_UNTIL_MESSAGE) wsassembler_Assembler_push_until_message(assembler, ping);
@@ -183,17 +179,16 @@ static void late_writes_give_the_peer_the_same_bytes(unsigned seed) {
   for (int step = 0; step < 40; step++) {
     size_t size = rand() % (MAX_SIZE >> rand() % 12);
     if (rand() % 3 == 0) {
-      finish_write(&late, &late_writer);
+      finish_write(&late_writer);
       begin_write(&late, &late_writer, size);
       begin_write(&prompt, &prompt_writer, size);
-      finish_write(&prompt, &prompt_writer);
+      finish_write(&prompt_writer);
     }
     Change change = rand() % 2 ? SEND : rand() % CHANGES;
-    if (change >= PING_FIRST) finish_write(&late, &late_writer);
     change_peer(&late, change, size);
     change_peer(&prompt, change, size);
   }
-  finish_write(&late, &late_writer);
+  finish_write(&late_writer);
 
   EXPECT(late_writer.written_size == prompt_writer.written_size);
   EXPECT(memcmp(late_writer.written, prompt_writer.written, late_writer.written_size) == 0);

@@ -30,3 +30,6 @@ tmp/hosts/load
 # Without spans, each small block comes from the test's allocator too.
 link -Dwsassembler_WITHOUT_SPANS test/lifetimes.c -o tmp/hosts/lifetimes
 tmp/hosts/lifetimes
+
+link test/memory.c tmp/hosts/c/wsassembler_try.c -o tmp/hosts/memory
+tmp/hosts/memory

@@ -17,7 +17,7 @@ enum { CONTINUATION = 0, TEXT = 1, BINARY = 2, CLOSE = 8, PING = 9, PONG = 10, F
 enum { MAX_HEADER_SIZE = 14 };
 
 // Writes a masked frame at `out`, and returns its size.
-static inline size_t put_frame(uint8_t *out, uint8_t first, const void *payload, size_t size) {
+static size_t put_frame(uint8_t *out, uint8_t first, const void *payload, size_t size) {
   static const uint8_t mask[4] = {0x37, 0xfa, 0x21, 0x3d};
   size_t at = 0;
   int length_size = size < 126 ? 0 : size < 65536 ? 2 : 8;

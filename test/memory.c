@@ -54,7 +54,9 @@ static wsassembler_Assembler assembler;
 #define CALL(name, ...) EXPECT(wsassembler_try_##name(heap, __VA_ARGS__) == wsassembler_RETURNED)
 
 enum { BIG = 1 << 20 };
-static uint8_t zeros[BIG];
+static uint8_t zeros[BIG], wire[BIG + MAX_HEADER_SIZE];
+
+static size_t smaller(size_t a, size_t b) { return a < b ? a : b; }
 
 static void begin(Source source, size_t memory, size_t limit, size_t fragment_size, size_t send_limit) {
   wsassembler_Heap limited = {.limit = memory};
@@ -79,6 +81,37 @@ static bool send_zeros(size_t size) {
 
 static void consume(size_t size) { CALL(Assembler_consume_output, &assembler, size); }
 
+static void count_message(void *count, wsassembler_Kind kind, wsassembler_Bytes payload) {
+  (void)kind, (void)payload;
+  ++*(int *)count;
+}
+
+// Pushes a frame of zeros in pieces, and returns how many messages that delivered.
+static int push_zeros(uint8_t first, size_t size, size_t piece_size, bool has_callback) {
+  int count = 0;
+  size_t wire_size = put_frame(wire, first, zeros, size);
+  for (size_t at = 0; at < wire_size; at += piece_size) {
+    wsassembler_Bytes piece = {wire + at, smaller(piece_size, wire_size - at)};
+    if (has_callback) {
+      wsassembler_Status status;
+      CALL(Assembler_push, &assembler, piece, count_message, &count, &status);
+    } else {
+      wsassembler_Pushed pushed;
+      CALL(Assembler_push_until_message, &assembler, piece, &pushed);
+      count += pushed.message.is_some;
+      CALL(drop_Pushed, &pushed);
+    }
+  }
+  return count;
+}
+
+static void the_largest_message_fits(Source source, size_t piece_size) {
+  begin(source, memory_for(BIG, 0, 0), BIG, wsassembler_default_fragment_size, wsassembler_default_send_limit);
+  EXPECT(push_zeros(FINAL | BINARY, BIG, piece_size, true) == 1);
+  EXPECT(push_zeros(FINAL | BINARY, BIG, piece_size, false) == 1);
+  end();
+}
+
 static void a_full_backlog_fits(Source source, size_t message_size, size_t drain_size) {
   size_t send_limit = wsassembler_default_send_limit;
   begin(source, memory_for(0, send_limit, 0), BIG, wsassembler_default_fragment_size, send_limit);
@@ -92,6 +125,8 @@ static void a_full_backlog_fits(Source source, size_t message_size, size_t drain
 int main(void) {
   wsassembler_use_allocator(&pooled);
   for (Source source = 0; source < SOURCES; source++) {
+    const size_t piece_sizes[] = {1000, 1460, 16384, sizeof wire};
+    for (int i = 0; i < 4; i++) the_largest_message_fits(source, piece_sizes[i]);
     a_full_backlog_fits(source, 120, 50000);
     a_full_backlog_fits(source, 60000, 200000);
   }

@@ -3,7 +3,8 @@
 import ./buffer
 
 pub type ByteQueue { bytes: List<u8> = [], taken: Size = 0 }
-  claim @taken <= @bytes.size
+  // It never keeps more taken bytes than pending ones. README.md's figures for memory rest on this.
+  claim 2 * @taken <= @bytes.size
 
 pub fn ByteQueue.new() -> ByteQueue { ByteQueue {} }
 

@@ -122,9 +122,57 @@ static void a_full_backlog_fits(Source source, size_t message_size, size_t drain
   end();
 }
 
+// Draws a number up to `most`. It's often `most` itself, and is otherwise of any magnitude.
+static size_t draw(size_t most) { return rand() % 4 == 0 ? most : rand() % ((most >> rand() % 16) + 1); }
+
+static size_t waiting(void) { return wsassembler_Assembler_waiting_size(&assembler); }
+
+static void push_a_message(size_t limit) {
+  size_t size = draw(limit), first_size = draw(size), piece_size = 1 + size / 200 + draw(size);
+  EXPECT(push_zeros(BINARY, first_size, piece_size, rand() % 2) == 0);
+  EXPECT(push_zeros(FINAL | CONTINUATION, size - first_size, piece_size, rand() % 2) == 1);
+}
+
+static void add_replies(size_t reply_size) {
+  wsassembler_Bytes payload = {zeros, 125 - draw(125) / 2};
+  wsassembler_Verdict verdict;
+  while (waiting() + 2 + payload.size <= reply_size) {
+    if (rand() % 2) {
+      push_zeros(FINAL | PING, payload.size, sizeof wire, true);
+    } else {
+      CALL(Assembler_ping, &assembler, payload, &verdict);
+    }
+  }
+}
+
+// Each of the three sizes is often 0, so that what's allowed for one can't hide what another takes.
+static void any_calls_fit(Source source, unsigned seed) {
+  srand(seed);
+  size_t limit = rand() % 2 * draw(BIG / 2 + rand() % (BIG / 2));
+  size_t send_limit = rand() % 2 * draw(BIG / 2 + rand() % (BIG / 2));
+  size_t reply_size = rand() % 2 * draw(BIG / 8 + rand() % (BIG / 8));
+  begin(source, memory_for(limit, send_limit, reply_size), limit, 1 + draw(BIG), send_limit);
+  for (int step = 0; step < 200; step++) {
+    if (rand() % 40 == 0) push_a_message(limit);
+    for (size_t size = draw(send_limit); size > send_limit / 200; size = draw(size - 1)) {
+      while (send_zeros(size)) {}
+    }
+    add_replies(reply_size);
+    // A queue holds the most after a long run of small drains.
+    size_t lent = wsassembler_Assembler_output(&assembler).size;
+    consume(rand() % 40 == 0 ? draw(lent) : lent / (10 + rand() % 40));
+    int64_t discarded;
+    if (rand() % 80 == 0) CALL(Assembler_discard_messages, &assembler, &discarded);
+  }
+  wsassembler_Verdict verdict;
+  CALL(Assembler_close, &assembler, 1000, (wsassembler_Bytes){zeros, 123}, &verdict);
+  end();
+}
+
 int main(void) {
   wsassembler_use_allocator(&pooled);
   for (Source source = 0; source < SOURCES; source++) {
+    for (unsigned seed = 1; seed <= 3000; seed++) any_calls_fit(source, seed);
     const size_t piece_sizes[] = {1000, 1460, 16384, sizeof wire};
     for (int i = 0; i < 4; i++) the_largest_message_fits(source, piece_sizes[i]);
     a_full_backlog_fits(source, 120, 50000);

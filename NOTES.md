@@ -23,6 +23,7 @@
 12. No ping, pong or closing frame is ever discarded.
 13. A peer that goes on reading gets its closing frame from the room.
 14. A daemon that does as README.md says never uses freed memory.
+15. Its messages never take more memory than README.md says.
 
 ## Other rules
 - Frames are those of RFC 6455, from a client, with no extensions. So a frame that has no mask, or

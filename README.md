@@ -92,8 +92,6 @@ that applies. Only messages are turned down for room.
   UTF-8, and else 1002, unless you had already closed.
 - The callback mustn't use or free the same assembler, even to look at its output. To answer at once,
   use `push_until_message`. Nor may two threads use one at once.
-- A message that's arriving may hold twice its size in memory, so allow for twice the limit, and for
-  the copy that `push_until_message` makes. A backlog may hold four times the send limit.
 - Replies have no limit. Stop reading from a peer while too many bytes wait, as the examples do.
 - Neither the library nor the examples time out a peer that stalls, so it's up to you to drop it.
 - If you still write frames by hand, begin one only when the output is empty, and finish it before
@@ -102,6 +100,30 @@ that applies. Only messages are turned down for room.
   don't pass a socket's -1 as a count, or more than was lent.
 - `wsassembler_TRY`, in wsassembler_rt.h, catches those, but the assembler is then lost. Don't use it
   or drop it, which could corrupt memory.
+
+### Memory
+
+A connection never holds more than this, at any moment of a call, with any settings, and however its
+bytes are cut and drained:
+
+```c
+size_t memory_for(size_t max_message_size, size_t send_limit, size_t reply_size) {
+  return 3 * max_message_size + 6 * send_limit + 6 * reply_size + 64 * 1024;
+}
+```
+
+- **An arriving message takes three times the limit.** Its buffer doubles as it grows, and holds the
+  old block until the bytes have moved. That also covers the copy that `push_until_message` makes, if
+  you drop it before the next push. Add for any that you keep longer.
+- **A backlog takes six times the send limit,** which is 24 MiB by default. Its buffer grows in the
+  same way, and may keep as many drained bytes as waiting ones.
+- **So do pings and pongs,** where `reply_size` is the most bytes of them that wait at once. If you
+  stop reading while too many bytes wait, it's that number, plus your largest push and your own pings.
+- **The 64 KiB** is for control frames and a heap's own records, and is needed even if the rest is 0.
+
+That's the sum of the blocks that the library has asked for and not yet freed, so it will do as a
+heap's `limit`, and it holds with any allocator, even one that can't resize in place. What your
+allocator itself loses to headers, rounding or gaps between blocks comes on top.
 
 ### Loans
 
@@ -244,8 +266,12 @@ damaged at random, with messages of up to 100 KB. tests/sizes.tests tries every 
 frame, and every size of message and piece up to 4,200 bytes. tests/sending_model.tests compares
 random mixes of all the calls with a model of the queue, byte for byte.
 
-Memory, speed and the calls from C are only tested. test/hosts.sh runs the examples over real
-sockets, and checks the memory that the built library holds, and large streams. For those it prints
+Memory, loans, speed and the calls from C are only tested. The figures for memory rest on a proof
+that a queue never keeps more drained bytes than waiting ones, but how a buffer grows is the
+toolchain's choice. test/memory.c runs random calls and settings in just that much memory, and
+test/lifetimes.c runs this page's other samples with an allocator that traps any use of freed memory.
+
+test/hosts.sh runs those, the examples over TCP and Unix sockets, and large streams. For these it prints
 the speed, which on one core of a Xeon was about 50 ns for a 60-byte ASCII message, and 2.5 to 6 GB/s
 for messages of 60 KB. Sending and draining a 60-byte message and a ping took about 150 ns, with
 20,000 messages waiting or 2,000,000. That's an average, since a drain moves what's left of the queue

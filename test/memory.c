@@ -2,10 +2,7 @@
 #include <stddef.h>
 
 #include "client.h"
-
-static size_t memory_for(size_t max_message_size, size_t send_limit, size_t reply_size) {
-  return 2 * max_message_size + 4 * send_limit + 4 * reply_size;
-}
+#include "readme.h"
 
 // An allocator that refuses to exceed its pool, even for a moment. Each block's size is kept in front
 // of it.

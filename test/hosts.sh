@@ -15,17 +15,18 @@ link() {
 }
 
 link examples/chat.c -o tmp/hosts/chat
-PYTHONPATH=examples python3 -B test/test_chat.py
-
 link examples/room.c -o tmp/hosts/room
+
+# This one spends its time waiting, so the others run meanwhile.
+PYTHONPATH=examples python3 -B test/test_endings.py &
+endings=$!
+trap wait EXIT
+
+PYTHONPATH=examples python3 -B test/test_chat.py
 PYTHONPATH=examples python3 -B test/test_room.py
-PYTHONPATH=examples python3 -B test/test_endings.py
 
 link test/api.c -o tmp/hosts/api
 tmp/hosts/api
-
-link test/load.c -o tmp/hosts/load
-tmp/hosts/load
 
 # Without spans, each small block comes from the test's allocator too.
 link -Dwsassembler_WITHOUT_SPANS test/lifetimes.c -o tmp/hosts/lifetimes
@@ -33,3 +34,7 @@ tmp/hosts/lifetimes
 
 link test/memory.c tmp/hosts/c/wsassembler_try.c -o tmp/hosts/memory
 tmp/hosts/memory
+
+link test/load.c -o tmp/hosts/load
+wait $endings
+tmp/hosts/load

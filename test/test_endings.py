@@ -164,6 +164,9 @@ def fill_the_queue(talker):
 
 def a_full_peer_gets_whole_messages_and_its_1008(connect, talk):
     with serving(ROOM, connect, 2) as (_, talker, idler):
+        # Reading a whole message at once can grow the buffer until it holds all the rest. The peer is
+        # then dropped, as README.md says, which another case tests.
+        idler.setsockopt(socket.SOL_SOCKET, socket.SO_RCVBUF, 1 << 17)
         message = fill_the_queue(talker)
         *heard, last = read_slowly(idler, 500_000, A_FEW_SECONDS, talk)
     assert set(heard) == {message} and last == closing(1008)

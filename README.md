@@ -30,15 +30,18 @@ Ann says "Hi" and leaves, and then Bob says "Oh" and leaves:
     Ann got: 81 02 48 69 88 02 03 e8
     Bob got: 81 02 48 69 81 02 4f 68 88 02 03 e8
 
-A peer that goes on reading, however slowly, gets all that wasn't discarded and then its closing
-frame, whatever it sends meanwhile. Neither example can see what a TCP peer has read, so both have
-one rule: a peer that doesn't hang up is dropped within about 3 seconds of when its system has
-acknowledged the closing frame. That rule has limits:
+A peer that goes on reading gets all that wasn't discarded and then its closing frame, whatever it
+sends meanwhile. Neither example can see what a TCP peer has read, so both have one rule: a peer that
+doesn't hang up is dropped within about 3 seconds of when its system has acknowledged the closing
+frame. That rule has limits:
 
 - A peer may by then have a receive buffer's worth still to read. If it sends after it's dropped, its
   connection is reset. Linux still lets it read the rest, though its writes fail, but other systems
   may not.
-- A peer that stops reading before that is never dropped, since it looks like a slow one.
+- A peer that stops reading before that frame reaches it is never dropped, since it looks like a slow
+  one.
+- A peer that hangs up its own side is dropped as soon as all is written. The system then delivers the
+  rest, but may give up if the peer takes nothing for minutes.
 - The examples ask Linux what's unacknowledged, by `TIOCOUTQ`. Where that fails, the seconds run from
   when the closing frame was written, and a slow peer can lose it.
 

@@ -98,6 +98,12 @@ class Chat(unittest.TestCase):
         printed, _, _ = converse(frame(TEXT, b"a\0b") + frame(CLOSE, b"\x03\xe8c\0d"))
         self.assertEqual(printed, "text: a\0b\nclosed: 1000 c\0d\n")
 
+    def test_empty_messages_and_a_newline_are_printed_as_they_are(self):
+        messages = (TEXT, b""), (BINARY, b""), (TEXT, b"a\nb"), (TEXT, b"\xff")
+        printed, replies, _ = converse(b"".join(frame(*message) for message in messages))
+        self.assertEqual(printed, "text: \nbinary: 0 bytes\ntext: a\nb\nrefused: invalid\n")
+        self.assertEqual(replies, b"\x88\x02\x03\xef")
+
     def test_a_connection_that_drops_in_a_message(self):
         printed, replies, _ = converse(frame(PING, b"") + frame(TEXT, b"cut off")[:-1])
         self.assertEqual((printed, replies), ("dropped without a closing frame\n", b"\x8a\x00"))

@@ -8,7 +8,7 @@ from socket import SO_SNDBUF, SOL_SOCKET
 
 from guests import enter
 from hearing import PONG, heard_by
-from peer import BINARY, CLOSE, PING, TEXT, frame
+from peer import BINARY, CLOSE, CONTINUATION, PING, TEXT, frame, read_to_end
 
 ROOM = "tmp/hosts/room"
 LIMIT = 1 << 20
@@ -30,6 +30,25 @@ class Room(unittest.TestCase):
             printed,
             b"Ann got: 81 02 48 69 88 02 03 e8\nBob got: 81 02 48 69 81 02 4f 68 88 02 03 e8\n",
         )
+
+    def test_it_says_how_to_use_it_if_it_has_no_sockets(self):
+        run = subprocess.run([ROOM], capture_output=True)
+        self.assertEqual((run.returncode, run.stdout, run.stderr), (2, b"", b"usage: room SOCKET...\n"))
+
+    def test_a_message_is_relayed_ahead_of_a_close_and_only_its_sender_gets_the_pong(self):
+        a, b = self.enter(2)
+        message = frame(TEXT, b"He", is_final=False) + frame(PING, b"p") + frame(CONTINUATION, b"llo")
+        a.sendall(message + frame(CLOSE, b"\x03\xe8"))
+        self.assertEqual(read_to_end(a).hex(" "), "8a 01 70 81 05 48 65 6c 6c 6f 88 02 03 e8")
+        b.sendall(frame(CLOSE, b"\x03\xe8"))
+        self.assertEqual(read_to_end(b).hex(" "), "81 05 48 65 6c 6c 6f 88 02 03 e8")
+
+    def test_invalid_text_is_not_relayed_and_ends_only_its_sender(self):
+        a, b = self.enter(2)
+        a.sendall(frame(TEXT, b"ok") + frame(TEXT, b"a\xff"))
+        self.assertEqual(read_to_end(a).hex(" "), "81 02 6f 6b 88 02 03 ef")
+        b.sendall(frame(TEXT, b"Hi") + frame(CLOSE, b"\x03\xe8"))
+        self.assertEqual(read_to_end(b).hex(" "), "81 02 6f 6b 81 02 48 69 88 02 03 e8")
 
     def test_peers_that_talk_at_once_all_hear_the_same(self):
         guests = self.enter(4)
@@ -64,6 +83,20 @@ class Room(unittest.TestCase):
         # The socket has taken the start of the first, so that one stays and the rest are discarded.
         expected = [(PONG, b"alive"), messages[0], (CLOSE, b"\x03\xf0")]
         self.assertTrue(list(heard_by(idler)) == expected)
+
+    def test_a_peer_that_has_been_closed_gets_about_1_mib_of_pongs(self):
+        talker, idler = self.enter(2)
+        echoes = heard_by(talker)
+        messages = [(BINARY, bytes([number]) * LIMIT) for number in range(8)]
+        for message in messages:
+            talker.sendall(frame(*message))
+            self.assertTrue(next(echoes) == message)
+
+        idler.sendall(frame(PING, bytes(125)) * 20_000)
+        heard, pong = list(heard_by(idler)), (PONG, bytes(125))
+        self.assertTrue([item for item in heard[:-1] if item != pong] == [messages[0]])
+        self.assertIn(heard.count(pong), range(8257, 8401))
+        self.assertEqual(heard[-1], (CLOSE, b"\x03\xf0"))
 
     def test_a_peer_that_is_behind_but_not_full_misses_nothing(self):
         talker, idler = self.enter(2)

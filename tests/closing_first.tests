@@ -70,3 +70,17 @@ test "an invalid close changes nothing, and a valid one needs no room" {
   expect assembler.close(4999, "a".repeat(123)) == :accepted
   expect drain(edit assembler) == concat([hex("88 7d 13 87"), "a".repeat(123)])
 }
+
+test "a peer that pings before each drain holds back a message and the closing frame" {
+  var assembler = Assembler(100)
+  expect assembler.send(:text, "Hi") == :accepted
+  expect assembler.close(1008, "") == :accepted
+  for _ in 0..3 {
+    _ = feed(edit assembler, frame(ping, "p"))
+    expect assembler.output() == hex("8a 01 70")
+    assembler.consume_output(3)
+    expect assembler.waiting_size() == 8
+  }
+
+  expect drain(edit assembler) == hex("81 02 48 69 88 02 03 f0")
+}

@@ -1,6 +1,7 @@
 import wsassembler { Assembler, default_send_limit }
 import ./client {
-  close, drain, feed, frame, hex, last, message, middle, ping, pong, reply, text, text_start,
+  close, drain, farewell, feed, frame, hex, last, message, middle, ping, pong, reply, text,
+  text_start,
 }
 
 test "a ping's reply carries the same bytes" {
@@ -91,6 +92,14 @@ test "a pong answers a ping just if its last byte comes afterward" {
   expect assembler.ping(payload) == :accepted
   _ = feed(edit assembler, wire[cut..])
   expect assembler.is_ping_unanswered() == (cut == wire.size)
+}
+
+test "a pong that follows the peer's closing frame answers nothing" {
+  var assembler = Assembler(100)
+  expect assembler.ping("a") == :accepted
+  _ = feed(edit assembler, frame(close, farewell(1000)) + frame(pong, "a"))
+  expect assembler.status() == :closed(1000) and assembler.is_ping_unanswered()
+  expect assembler.output() == hex("89 01 61 88 02 03 e8")
 }
 
 test "a ping may have 125 bytes whatever the send limit, and a longer one changes nothing" {

@@ -1,5 +1,8 @@
 // Turns the masked, fragmented frames that a WebSocket client sends into whole messages, and
 // answers the control frames that come between them.
+//
+// The calls that a daemon makes come first, then the steps of a push, and last the terms that their
+// claims use. `stet doc wsassembler.stet --code` prints the code without those claims.
 
 pub module
 
@@ -92,56 +95,6 @@ pub type Assembler {
       and @fragment_size == old @fragment_size
       and @send_limit == old @send_limit
   }
-
-// The reader in src/rfc.stet that this assembler stands for.
-internal spec fn Assembler.reader(self) -> rfc.Reader {
-  opaque
-  if not @is_reading() {
-    return rfc.Reader {
-      limit: @max_message_size,
-      status: @state,
-      close_reason: if @state is :closed(_) and @control.size > 2 { @control[2..] } else { [] },
-      unanswered_ping: @unanswered_ping,
-    }
-  }
-
-  rfc.Reader {
-    limit: @max_message_size,
-    status: @state,
-    partial_header: @partial_header,
-    frame: if @incoming is some(incoming) { incoming.meaning() } else { none },
-    kind: @message.kind,
-    message: @message.bytes,
-    control: @control,
-    unanswered_ping: @unanswered_ping,
-    is_sealed: @outbox.is_sealed(),
-  }
-}
-
-spec fn Incoming.meaning(self) -> rfc.Frame {
-  rfc.Frame {
-    opcode: @opcode.bits,
-    is_final: @is_final,
-    remaining: @remaining,
-    key: @mask.le_bytes(),
-  }
-}
-
-// This is only false in the middle of a push, when a frame is whole but not yet acted on.
-internal spec fn Assembler.is_settled(self) -> Bool {
-  if @incoming is some(incoming) { incoming.remaining > 0 } else { true }
-}
-
-// That reader, with all the control frames that have been queued.
-internal spec fn Assembler.so_far(self) -> rfc.Outcome {
-  added = @outbox.added
-  rfc.Outcome { reader: @reader(), pongs: added.pings_and_pongs, closing: added.closing }
-}
-
-// What pushing the bytes should add to that.
-spec fn Assembler.forecast(self, bytes: [u8]) -> rfc.Outcome {
-  @so_far().then(@reader().read(bytes))
-}
 
 // Makes an assembler that refuses any message of more than `max_message_size` bytes.
 export fn Assembler.new(max_message_size: Size) -> Assembler {
@@ -296,32 +249,6 @@ export fn Assembler.push_until_message(edit self, bytes: [u8]) -> Pushed {
   proof rfc.nothing_follows_the_end(@reader(), bytes[bytes.size..])
   prove if old @is_settled() { expected == @so_far() }
   Pushed { used: bytes.size, message: none }
-}
-
-// True if `whole` is the message, if there is one, and then `rest`.
-spec fn goes_on_as(whole: rfc.Outcome, found: Message?, rest: rfc.Outcome) -> Bool {
-  first = found else return whole == rest
-  whole.messages.first() == rfc.Message { kind: first.kind, payload: first.payload }
-    and whole.after(1) == rest
-}
-
-// Does what `advance` does, and also returns a copy of any message that it delivers.
-fn Assembler.advance_to_message(edit self, bytes: [u8]) -> (Size, Message?) fails Violation {
-  proved require bytes.size > 0 and @is_reading()
-  claim if old @is_settled() and succeeds {
-    result.0 <= bytes.size
-      and goes_on_as(old @forecast(bytes), result.1, @forecast(bytes[result.0..]))
-  }
-
-  claim if succeeds and result.1 is some(handed) {
-    old @state is :open
-      and handed.payload.size <= @max_message_size
-      and (handed.kind is :binary or is_utf8(handed.payload))
-  }
-
-  var found: Message? = none
-  used = @advance(bytes, (kind, payload) => { found = Message { kind, payload } })
-  (used, found)
 }
 
 // Queues a copy of a message.
@@ -511,6 +438,25 @@ fn Assembler.advance(edit self, bytes: [u8], on_message: fn(Kind, [u8])) -> Size
   used
 }
 
+// Does what `advance` does, and also returns a copy of any message that it delivers.
+fn Assembler.advance_to_message(edit self, bytes: [u8]) -> (Size, Message?) fails Violation {
+  proved require bytes.size > 0 and @is_reading()
+  claim if old @is_settled() and succeeds {
+    result.0 <= bytes.size
+      and goes_on_as(old @forecast(bytes), result.1, @forecast(bytes[result.0..]))
+  }
+
+  claim if succeeds and result.1 is some(handed) {
+    old @state is :open
+      and handed.payload.size <= @max_message_size
+      and (handed.kind is :binary or is_utf8(handed.payload))
+  }
+
+  var found: Message? = none
+  used = @advance(bytes, (kind, payload) => { found = Message { kind, payload } })
+  (used, found)
+}
+
 fn Assembler.is_reading(self) -> Bool { @state is :open | :closing }
 
 // How many more bytes the message may have.
@@ -690,4 +636,63 @@ fn Assembler.end(edit self, status: Status, code: u16) {
   @state = status
   @incoming = none
   @message.clear()
+}
+
+// The rest of this file defines the terms that the claims use. None of it is built.
+
+// The reader in src/rfc.stet that this assembler stands for.
+internal spec fn Assembler.reader(self) -> rfc.Reader {
+  opaque
+  if not @is_reading() {
+    return rfc.Reader {
+      limit: @max_message_size,
+      status: @state,
+      close_reason: if @state is :closed(_) and @control.size > 2 { @control[2..] } else { [] },
+      unanswered_ping: @unanswered_ping,
+    }
+  }
+
+  rfc.Reader {
+    limit: @max_message_size,
+    status: @state,
+    partial_header: @partial_header,
+    frame: if @incoming is some(incoming) { incoming.meaning() } else { none },
+    kind: @message.kind,
+    message: @message.bytes,
+    control: @control,
+    unanswered_ping: @unanswered_ping,
+    is_sealed: @outbox.is_sealed(),
+  }
+}
+
+spec fn Incoming.meaning(self) -> rfc.Frame {
+  rfc.Frame {
+    opcode: @opcode.bits,
+    is_final: @is_final,
+    remaining: @remaining,
+    key: @mask.le_bytes(),
+  }
+}
+
+// This is only false in the middle of a push, when a frame is whole but not yet acted on.
+internal spec fn Assembler.is_settled(self) -> Bool {
+  if @incoming is some(incoming) { incoming.remaining > 0 } else { true }
+}
+
+// That reader, with all the control frames that have been queued.
+internal spec fn Assembler.so_far(self) -> rfc.Outcome {
+  added = @outbox.added
+  rfc.Outcome { reader: @reader(), pongs: added.pings_and_pongs, closing: added.closing }
+}
+
+// What pushing the bytes should add to that.
+spec fn Assembler.forecast(self, bytes: [u8]) -> rfc.Outcome {
+  @so_far().then(@reader().read(bytes))
+}
+
+// True if `whole` is the message, if there is one, and then `rest`.
+spec fn goes_on_as(whole: rfc.Outcome, found: Message?, rest: rfc.Outcome) -> Bool {
+  first = found else return whole == rest
+  whole.messages.first() == rfc.Message { kind: first.kind, payload: first.payload }
+    and whole.after(1) == rest
 }

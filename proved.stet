@@ -12,9 +12,7 @@ fn on_message(_kind: Kind, _payload: [u8]) {}
 pub fn push_once(edit assembler: Assembler, bytes: [u8]) {
   // Each call of the callback is one of `deliver`, so the claims on `push` leave none out.
   claim on_message.calls.size == wsassembler.deliver.calls.size
-  claim before on_message {
-    Assembler.answer_close never called and Assembler.end never called
-  }
+  claim before on_message { wsassembler.has_met_no_ending() }
 
   claim assembler.outbox.only_replied_since(old assembler.outbox)
   claim if assembler.status() is :closing { old assembler.status() is :closing }
@@ -26,16 +24,13 @@ pub fn push_once(edit assembler: Assembler, bytes: [u8]) {
   spec expected = (old assembler.reader()).read(bytes)
   claim before on_message(kind, payload) {
     if old assembler.is_settled() {
-      expected.messages.get(on_message.calls.size) == rfc.Message { kind, payload }
+      expected.has_message_at(on_message.calls.size, kind, payload)
     }
   }
 
   claim if old assembler.is_settled() {
     assembler.is_settled()
-      and assembler.reader() == expected.reader
-      and assembler.outbox.added.pings_and_pongs
-        == old assembler.outbox.added.pings_and_pongs + expected.pongs
-      and assembler.outbox.added.closing == old assembler.outbox.added.closing + expected.closing
+      and assembler.has_followed(old assembler, expected)
       and on_message.calls.size == expected.messages.size
   }
 
@@ -59,7 +54,7 @@ pub fn serve(limit: Size, calls: [Call]) -> Ending {
   spec expected = rfc.Reader { limit }.read(stream(calls))
   claim on_message.calls.size == expected.messages.size
   claim before on_message(kind, payload) {
-    expected.messages.get(on_message.calls.size) == rfc.Message { kind, payload }
+    expected.has_message_at(on_message.calls.size, kind, payload)
   }
 
   claim result.replies == expected.pongs + expected.closing

@@ -140,43 +140,35 @@ export fn Assembler.close_reason(self) -> [u8] {
 // each message that they complete. A payload is only lent until that call returns, and the callback
 // mustn't use this assembler.
 export fn Assembler.push(edit self, bytes: [u8], on_message: fn(Kind, [u8])) -> Status {
-  claim result == @state
-  claim if result is :closing { old @state is :closing }
-  claim if not old @is_reading() { identical(self, old self) and deliver never called }
-  claim @outbox.only_replied_since(old @outbox)
-
-  // Nothing is delivered once a closing frame has been read, even from the same bytes.
-  claim before deliver {
-    Assembler.answer_close never called and Assembler.end never called
-  }
-
-  claim if Assembler.answer_close called { result is :closed(_) | :refused(_) }
-
-  // Nor is anything delivered once the daemon has closed.
-  claim if old @state is not :open { result is not :open and deliver never called }
-
-  // Nothing oversized is delivered, and nor is invalid text.
-  claim before deliver(kind, payload, _) {
-    payload.size <= old @max_message_size and (kind is :binary or is_utf8(payload))
-  }
-
   spec expected = (old @reader()).read(bytes)
 
-  // It does just what the plain reader in src/rfc.stet does. A host only sees settled assemblers.
+  // The main promise: it does just what the plain reader in src/rfc.stet does, and each delivery is
+  // that reader's next message. A daemon only ever sees a settled assembler.
+  claim result == @state
   claim if old @is_settled() {
     @is_settled()
-      and @reader() == expected.reader
-      and @outbox.added.pings_and_pongs == old @outbox.added.pings_and_pongs + expected.pongs
-      and @outbox.added.closing == old @outbox.added.closing + expected.closing
+      and @has_followed(old self, expected)
       and deliver.calls.size == expected.messages.size
   }
 
-  // Each delivery is that reader's next message.
   claim before deliver(kind, payload, _) {
-    if old @is_settled() {
-      expected.messages.get(deliver.calls.size) == rfc.Message { kind, payload }
-    }
+    if old @is_settled() { expected.has_message_at(deliver.calls.size, kind, payload) }
   }
+
+  // That reader doesn't see the daemon's own output, which a push leaves alone.
+  claim @outbox.only_replied_since(old @outbox)
+
+  // The main promise covers the rest. They don't rely on the plain reader, so they'd catch a slip
+  // that it shared. Nothing oversized or invalid is delivered, and nothing after a close or a
+  // refusal.
+  claim before deliver(kind, payload, _) { is_deliverable(kind, payload, old @max_message_size) }
+  claim before deliver { has_met_no_ending() }
+  claim if old @state is not :open { result is not :open and deliver never called }
+
+  // A closing frame ends the connection for good, and only the daemon can make it `closing`.
+  claim if Assembler.answer_close called { result is :closed(_) | :refused(_) }
+  claim if not old @is_reading() { identical(self, old self) and deliver never called }
+  claim if result is :closing { old @state is :closing }
 
   var at: Size = 0
   while at < bytes.size and @is_reading() {
@@ -185,10 +177,7 @@ export fn Assembler.push(edit self, bytes: [u8], on_message: fn(Kind, [u8])) -> 
     invariant @outbox.only_replied_since(old @outbox)
     invariant if old @state is not :open { @state is not :open and deliver never called }
     invariant if @state is :closing { old @state is :closing }
-    invariant if @is_reading() {
-      Assembler.answer_close never called and Assembler.end never called
-    }
-
+    invariant if @is_reading() { has_met_no_ending() }
     invariant if old @is_settled() {
       (old @forecast(bytes)).after(deliver.calls.size) == @forecast(bytes[at..])
     }
@@ -223,9 +212,7 @@ export fn Assembler.push_until_message(edit self, bytes: [u8]) -> Pushed {
   }
 
   claim if result.message is some(handed) {
-    old @state is :open
-      and handed.payload.size <= @max_message_size
-      and (handed.kind is :binary or is_utf8(handed.payload))
+    old @state is :open and is_deliverable(handed.kind, handed.payload, @max_message_size)
   }
 
   var at: Size = 0
@@ -385,17 +372,17 @@ export fn Assembler.consume_output(edit self, count: Size) {
 fn Assembler.advance(edit self, bytes: [u8], on_message: fn(Kind, [u8])) -> Size fails Violation {
   proved require bytes.size > 0 and @is_reading()
 
-  // It takes some bytes or finishes a frame, so the loop in `push` can't be stuck.
-  claim if succeeds {
-    1 <= result <= bytes.size or result == 0 and old @incoming is not none and @incoming is none
-  }
-
-  claim if succeeds { @is_settled() }
-
-  // What was forecast is still to come, less what it delivers.
   spec expected = old @forecast(bytes)
+
+  // The main promise: what was forecast is still to come, less what it delivers. Or else the plain
+  // reader refuses these bytes too, and it's left to the caller to queue that refusal.
+  claim if succeeds { @is_settled() }
   claim if old @is_settled() and succeeds {
     expected.after(deliver.calls.size) == @forecast(bytes[result..])
+  }
+
+  claim before deliver(kind, payload, _) {
+    if old @is_settled() { expected.has_message_at(deliver.calls.size, kind, payload) }
   }
 
   claim if old @is_settled() and fails violation {
@@ -405,27 +392,18 @@ fn Assembler.advance(edit self, bytes: [u8], on_message: fn(Kind, [u8])) -> Size
       and deliver never called
   }
 
-  claim before deliver(kind, payload, _) {
-    if old @is_settled() {
-      expected.messages.get(deliver.calls.size) == rfc.Message { kind, payload }
-    }
+  // It takes some bytes or finishes a frame, so the loop in `push` can't be stuck.
+  claim if succeeds {
+    1 <= result <= bytes.size or result == 0 and old @incoming is not none and @incoming is none
   }
 
-  claim before deliver(kind, payload, _) {
-    payload.size <= old @max_message_size and (kind is :binary or is_utf8(payload))
-  }
-
-  claim before deliver {
-    Assembler.answer_close never called and Assembler.end never called
-  }
-
+  // These carry the other claims on `push` through each pass of that loop.
+  claim @outbox.only_replied_since(old @outbox)
+  claim before deliver(kind, payload, _) { is_deliverable(kind, payload, old @max_message_size) }
+  claim before deliver { has_met_no_ending() }
+  claim if succeeds and @is_reading() { has_met_no_ending() }
   claim if old @state is not :open { @state is not :open and deliver never called }
   claim if @state is :closing { old @state is :closing }
-  claim if succeeds and @is_reading() {
-    Assembler.answer_close never called and Assembler.end never called
-  }
-
-  claim @outbox.only_replied_since(old @outbox)
 
   proof if @is_settled() { rfc.first_part_is_one_step(@reader(), bytes) }
   used = match @incoming {
@@ -447,9 +425,7 @@ fn Assembler.advance_to_message(edit self, bytes: [u8]) -> (Size, Message?) fail
   }
 
   claim if succeeds and result.1 is some(handed) {
-    old @state is :open
-      and handed.payload.size <= @max_message_size
-      and (handed.kind is :binary or is_utf8(handed.payload))
+    old @state is :open and is_deliverable(handed.kind, handed.payload, @max_message_size)
   }
 
   var found: Message? = none
@@ -572,11 +548,7 @@ fn Assembler.finish_frame(edit self, incoming: Incoming, on_message: fn(Kind, [u
   proved require @incoming == some(incoming) and incoming.remaining == 0 and @is_reading()
 
   claim if (old @reader()).finish_any_frame() returns done {
-    succeeds
-      and @reader() == done.reader
-      and @outbox.added.pings_and_pongs == old @outbox.added.pings_and_pongs + done.pongs
-      and @outbox.added.closing == old @outbox.added.closing + done.closing
-      and deliver.calls.size == done.messages.size
+    succeeds and @has_followed(old self, done) and deliver.calls.size == done.messages.size
   }
 
   claim if (old @reader()).finish_any_frame() fails violation {
@@ -688,6 +660,23 @@ internal spec fn Assembler.so_far(self) -> rfc.Outcome {
 // What pushing the bytes should add to that.
 spec fn Assembler.forecast(self, bytes: [u8]) -> rfc.Outcome {
   @so_far().then(@reader().read(bytes))
+}
+
+// True if this has become the outcome's reader, and has queued just its replies since `earlier`.
+internal spec fn Assembler.has_followed(self, earlier: Assembler, outcome: rfc.Outcome) -> Bool {
+  @reader() == outcome.reader
+    and @outbox.added.pings_and_pongs == earlier.outbox.added.pings_and_pongs + outcome.pongs
+    and @outbox.added.closing == earlier.outbox.added.closing + outcome.closing
+}
+
+// True if a message is within the limit, and valid if it's text.
+spec fn is_deliverable(kind: Kind, payload: [u8], limit: Size) -> Bool {
+  payload.size <= limit and (kind is :binary or is_utf8(payload))
+}
+
+// True if this call hasn't yet read a closing frame or refused the peer.
+internal spec fn has_met_no_ending() -> Bool {
+  Assembler.answer_close never called and Assembler.end never called
 }
 
 // True if `whole` is the message, if there is one, and then `rest`.

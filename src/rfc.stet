@@ -60,6 +60,10 @@ pub spec fn Outcome.after(self, delivered: Int) -> Outcome? {
   }
 }
 
+pub spec fn Outcome.has_message_at(self, at: Int, kind: Kind, payload: [u8]) -> Bool {
+  @messages.get(at) == Message { kind, payload }
+}
+
 // Reads a byte at a time, so it can't matter how the bytes were cut.
 pub spec fn Reader.read(self, bytes: [u8]) -> Outcome {
   opaque

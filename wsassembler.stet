@@ -452,7 +452,7 @@ inline fn Assembler.read_header(edit self, bytes: [u8]) -> Size fails Violation 
   claim if (old @reader()).with_header(taken) fails violation { fails found and found == violation }
 
   // The message is refused by the call that completes a length for which it has no room, and
-  // never for one that fits.
+  // never for one that fits. This doesn't call `room`, so that it would catch a slip there.
   spec seen = if old @partial_header.is_empty() { bytes } else { old @partial_header + bytes[..1] }
   spec is_over = frame.declares_more_than(seen, old @max_message_size - old @message.bytes.size)
   claim if is_over { fails }
@@ -465,15 +465,15 @@ inline fn Assembler.read_header(edit self, bytes: [u8]) -> Size fails Violation 
     identical(@message, old @message) and @control.is_empty()
   }
 
+  is_mid_message = @message.kind is not none
+  room = @room()
   prove if @partial_header.is_empty() {
     @partial_header + bytes == bytes and @partial_header + taken == taken
   }
 
   prove bytes[..1] == [bytes[0]]
-  proof rfc.header_is_final(taken, bytes[taken.size..], @message.kind is not none, @room())
+  proof rfc.header_is_final(taken, bytes[taken.size..], is_mid_message, room)
   prove taken + bytes[taken.size..] == bytes
-  is_mid_message = @message.kind is not none
-  room = @room()
   if @partial_header.is_empty() and frame.read_header(bytes, is_mid_message, room) is some(header) {
     @begin_frame(header)
     return header.size

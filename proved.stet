@@ -69,7 +69,7 @@ pub fn serve(limit: Size, calls: [Call]) -> Ending {
     invariant expected.pongs == assembler.outbox.added.pings_and_pongs + rest.pongs
     invariant expected.closing == assembler.outbox.added.closing + rest.closing
     invariant sent == assembler.outbox.drained and assembler.outbox.added.messages.size == 0
-    invariant not assembler.outbox.has_backlog() and assembler.status() is not :closing
+    invariant not assembler.outbox.has_ordinary_frames() and assembler.status() is not :closing
     invariant on_message.calls.size <= expected.messages.size
       and expected.messages[on_message.calls.size..] == rest.messages
 
@@ -103,7 +103,7 @@ fn all_replies(assembler: Assembler, sent: [u8]) -> List<u8> {
   spec added = assembler.outbox.added
 
   proved require sent == assembler.outbox.drained
-  proved require added.messages.size == 0 and not assembler.outbox.has_backlog()
+  proved require added.messages.size == 0 and not assembler.outbox.has_ordinary_frames()
   claim result == added.pings_and_pongs + added.closing
 
   proof listener.only_control_frames(Heard {}, sent + assembler.output())

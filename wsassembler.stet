@@ -281,7 +281,7 @@ export fn Assembler.ping(edit self, payload: [u8]) -> Verdict {
 
   if @state is not :open { return :ended }
   if payload.size > frame.max_control_size { return :invalid }
-  @outbox.add_urgent(:ping, payload)
+  @outbox.add_ping_or_pong(:ping, payload)
   @unanswered_ping = payload
   :accepted
 }
@@ -309,7 +309,7 @@ export fn Assembler.close(edit self, code: Int, reason: [u8]) -> Verdict {
 
   if @state is not :open { return :ended }
   payload = closing.own_payload(code, reason) else return :invalid
-  @outbox.add_closing(payload, expects_pings: true)
+  @outbox.add_closing(payload, is_reply: false)
   @state = :closing
   :accepted
 }
@@ -344,7 +344,7 @@ export fn Assembler.waiting_size(self) -> Size { @outbox.waiting_size() }
 // it at once.
 export fn Assembler.output(self) -> [u8] {
   claim result.size <= @waiting_size() and (result.size > 0 or @waiting_size() == 0)
-  claim if not @outbox.has_backlog() { result.size == @waiting_size() }
+  claim if not @outbox.has_ordinary_frames() { result.size == @waiting_size() }
 
   @outbox.stretch()
 }
@@ -356,8 +356,8 @@ export fn Assembler.consume_output(edit self, count: Size) {
   require count <= @output().size, "more output was consumed than was lent"
   claim @outbox.drained == old @outbox.drained + (old @output())[..count]
   claim @outbox.added == old @outbox.added and @waiting_size() == old @waiting_size() - count
-  claim if not old @outbox.has_backlog() {
-    not @outbox.has_backlog() and @output() == (old @output())[count..]
+  claim if not old @outbox.has_ordinary_frames() {
+    not @outbox.has_ordinary_frames() and @output() == (old @output())[count..]
   }
 
   claim @reader()
@@ -570,7 +570,7 @@ fn Assembler.finish_frame(edit self, incoming: Incoming, on_message: fn(Kind, [u
   @incoming = none
   match incoming.opcode {
     :continuation | :text | :binary => if incoming.is_final { @finish_message(on_message) }
-    :ping => @outbox.add_urgent(:pong, @control)
+    :ping => @outbox.add_ping_or_pong(:pong, @control)
     :pong => if @unanswered_ping is some(ping) and ping == @control { @unanswered_ping = none }
     :close => @answer_close()
   }
@@ -602,7 +602,7 @@ fn Assembler.end(edit self, status: Status, code: u16) {
   }
 
   if @state is :open {
-    @outbox.add_closing(closing.reply_payload(code), expects_pings: false)
+    @outbox.add_closing(closing.reply_payload(code), is_reply: true)
   }
 
   @state = status

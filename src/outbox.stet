@@ -10,9 +10,9 @@ import ./wire { FragmentSize }
 // The rest of an ordinary frame that's partly drained leaves first, then the urgent frames, and
 // then the other ordinary ones.
 pub type Outbox {
-  // Pings and pongs.
+  // Pings and pongs, and then the closing frame if `add_closing` put it here.
   urgent: ByteQueue = ByteQueue(),
-  // The frames of messages, and then the closing frame.
+  // The frames of messages, and then the closing frame unless it's with the urgent ones.
   ordinary: ByteQueue = ByteQueue(),
   // How many bytes are left of an ordinary frame that's partly drained.
   unfinished: Size = 0,
@@ -38,14 +38,17 @@ pub spec fn Outbox.front(self) -> [u8] {
 // What it would go ahead of.
 spec fn Outbox.back(self) -> [u8] { @ordinary.pending()[@unfinished..] }
 
-pub spec fn Outbox.has_backlog(self) -> Bool { not @ordinary.is_empty() }
+// True if any of a message waits, or of a closing frame that isn't with the urgent ones. Otherwise
+// all that waits is one stretch.
+pub spec fn Outbox.has_ordinary_frames(self) -> Bool { not @ordinary.is_empty() }
 
-// True if nothing was drained and no message added. With no backlog, the one stretch has only
-// grown.
+// True if nothing was drained and no message added. If no ordinary frames waited, none do now, and
+// the one stretch has only grown.
 pub spec fn Outbox.only_replied_since(self, earlier: Outbox) -> Bool {
   @drained == earlier.drained
     and @added.messages == earlier.added.messages
-    and (earlier.has_backlog() or not @has_backlog() and @stretch().starts_with(earlier.stretch()))
+    and (earlier.has_ordinary_frames()
+      or not @has_ordinary_frames() and @stretch().starts_with(earlier.stretch()))
 }
 
 pub fn Outbox.new() -> Outbox { Outbox {} }
@@ -85,8 +88,8 @@ pub fn Outbox.add_message(edit self, kind: Kind, payload: [u8], fragment_size: F
   @added = proof_only(next)
 }
 
-// Adds a ping or a pong, unless some of the closing frame has been drained.
-pub fn Outbox.add_urgent(edit self, opcode: Opcode, payload: [u8]) {
+// Adds it to the urgent frames, unless some of the closing frame has been drained.
+pub fn Outbox.add_ping_or_pong(edit self, opcode: Opcode, payload: [u8]) {
   proved require opcode is :ping | :pong and payload.size <= frame.max_control_size
 
   if @is_sealed() { return }
@@ -98,19 +101,21 @@ pub fn Outbox.add_urgent(edit self, opcode: Opcode, payload: [u8]) {
   prove @drained + @ordinary.pending()[..@unfinished] + @urgent.pending() == front + whole
 }
 
-// Adds the closing frame. If no pong can follow and only urgent frames wait, it joins them, so that
-// a daemon that sends nothing itself is lent all its replies at once.
-pub fn Outbox.add_closing(edit self, payload: [u8], expects_pings: Bool) {
+// Adds the closing frame, which is either the daemon's own or a reply to the peer's close or
+// violation.
+pub fn Outbox.add_closing(edit self, payload: [u8], is_reply: Bool) {
   proved require not @is_closed and payload.size <= frame.max_control_size
 
   spec (front, back, whole) = (@front(), @back(), wire.framed(0x88, payload))
   spec next = Heard { ..@added, closing: [0x88, u8(payload.size)] + payload }
   proof listener.back_grows(@added, front, back, whole, next)
 
-  if expects_pings or not @ordinary.is_empty() {
-    wire.put_control(edit @ordinary, :close, payload)
-  } else {
+  // Pongs may still have to go ahead of the daemon's own, but none comes after a reply. So a reply
+  // with no message to wait for joins the urgent frames, and they're all lent as one stretch.
+  if is_reply and @ordinary.is_empty() {
     wire.put_control(edit @urgent, :close, payload)
+  } else {
+    wire.put_control(edit @ordinary, :close, payload)
   }
 
   @is_closed = true
@@ -140,8 +145,8 @@ pub fn Outbox.consume(edit self, count: Size) {
   proved require count <= @stretch().size
   claim @drained == old @drained + (old @stretch())[..count]
   claim @waiting_size() == old @waiting_size() - count
-  claim if not old @has_backlog() {
-    not @has_backlog() and @stretch() == (old @stretch())[count..]
+  claim if not old @has_ordinary_frames() {
+    not @has_ordinary_frames() and @stretch() == (old @stretch())[count..]
   }
 
   spec (drained, urgent, ordinary) = (@drained, @urgent.pending(), @ordinary.pending())

@@ -91,7 +91,7 @@ pub fn continuations_size(frames: [u8]) -> Size {
   claim result == listener.continuations_size(frames)
 
   var at: Size = 0
-  while at < frames.size and opcode_bits(frames[at]) == Opcode.continuation.bits {
+  while at < frames.size and has_opcode(frames[at], :continuation) {
     decreases frames.size - at
     invariant listener.continuations_size(frames) == at + listener.continuations_size(frames[at..])
 
@@ -109,7 +109,7 @@ pub fn measure_messages(frames: [u8]) -> (Size, Size) {
   claim result.0 == run.size and result.1 == run.final_frames
 
   var at: Size = 0, count: Size = 0
-  while at < frames.size and opcode_bits(frames[at]) != Opcode.close.bits {
+  while at < frames.size and not has_opcode(frames[at], :close) {
     decreases frames.size - at
     invariant run.size == at + listener.before_closing(frames[at..]).size
     invariant run.final_frames == count + listener.before_closing(frames[at..]).final_frames
@@ -121,7 +121,8 @@ pub fn measure_messages(frames: [u8]) -> (Size, Size) {
   (at, count)
 }
 
-fn opcode_bits(first: u8) -> u8 { first & ~frame.final_bit }
+// Tests the first byte of a frame that was written here, and so has no reserved bits to ignore.
+fn has_opcode(first: u8, opcode: Opcode) -> Bool { (first & ~frame.final_bit) == opcode.bits }
 
 fn put_frame(edit queue: ByteQueue, first: u8, payload: [u8]) {
   claim queue.pending() == old queue.pending() + framed(first, payload)

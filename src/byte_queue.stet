@@ -22,13 +22,14 @@ pub fn ByteQueue.consume(edit self, count: Size) {
   proved require count <= @pending().size
   claim @pending() == (old @pending())[count..]
 
-  // What's left is only moved once more than that has been taken, so even a drain of one byte at a
-  // time takes linear time.
   @taken += count
-  left = @bytes.size - @taken
-  if @taken <= left { return }
-  if left == 0 { buffer.empty(edit @bytes) } else { @bytes = copy @bytes[@taken..] }
-  @taken = 0
+  if @taken == @bytes.size {
+    // There's nothing to move, and a small buffer is kept for the next bytes.
+    buffer.empty(edit @bytes)
+    @taken = 0
+  } else if is_worth_moving(gone: @taken, left: @bytes.size - @taken) {
+    move_rest(edit @bytes, edit @taken)
+  }
 }
 
 // Removes the pending bytes from `start` up to `end`.
@@ -36,11 +37,25 @@ pub fn ByteQueue.remove_range(edit self, start: Size, end: Size) {
   proved require start <= end <= @pending().size
   claim @pending() == (old @pending())[..start] + (old @pending())[end..]
 
-  // As in `consume`, what's left is moved once more than that has gone. So is a small rest, since
-  // `buffer.empty` would judge the memory by that size, and keep it all.
   @bytes.remove_range(@taken + start, @taken + end)
   left = @bytes.size - @taken
-  if @taken + (end - start) <= left and left > buffer.max_kept_size { return }
-  @bytes = copy @bytes[@taken..]
-  @taken = 0
+
+  // A small rest is moved too, since `buffer.empty` would judge the memory by that size, and keep
+  // it all.
+  if is_worth_moving(gone: @taken + (end - start), left) or left <= buffer.max_kept_size {
+    move_rest(edit @bytes, edit @taken)
+  }
+}
+
+// What's left is only moved once more than that has gone, so even a drain of one byte at a time
+// takes linear time.
+fn is_worth_moving(gone: Int, left: Int) -> Bool { gone > left }
+
+// Moves the pending bytes to a buffer of their own, and frees the old one. It takes the fields,
+// since the queue's claim may not hold until it returns.
+fn move_rest(edit bytes: List<u8>, edit taken: Size) {
+  proved require taken <= bytes.size
+
+  bytes = copy bytes[taken..]
+  taken = 0
 }

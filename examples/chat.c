@@ -1,20 +1,19 @@
 // Serves one connection of a chat daemon, and prints what the peer says. The connection is the
 // socket on standard input, with its opening handshake already done. peer.py starts it that way.
-#include <errno.h>
 #include <poll.h>
 #include <stdio.h>
 #include <stdlib.h>
-#include <sys/ioctl.h>
 #include <sys/socket.h>
-#include <time.h>
 #include <unistd.h>
 
+#include "sockets.h"
 #include "wsassembler.h"
 
 enum {
   MAX_MESSAGE_SIZE = 1 << 20,
   // A peer that doesn't read its replies isn't read from either, which limits the queue.
   MAX_WAITING_OUTPUT = 1 << 16,
+  // A peer has this long to hang up. README.md says "within about 3" to cover the room too.
   LINGER_SECONDS = 2,
 };
 
@@ -34,10 +33,6 @@ static void print_message(void *context, wsassembler_Kind kind, wsassembler_Byte
   }
   fflush(out);
 }
-
-// Any other error from a socket is the end of that connection. A peer can cause one just by hanging
-// up, so it mustn't end the daemon.
-static bool can_retry(void) { return errno == EAGAIN || errno == EWOULDBLOCK || errno == EINTR; }
 
 // Pushes what the socket has. Returns false once the peer has stopped sending.
 static bool receive(int socket, wsassembler_Assembler *assembler) {
@@ -81,22 +76,14 @@ static void serve(int socket, wsassembler_Assembler *assembler) {
   }
 }
 
-// True until the peer's system has acknowledged all that was written. Only Linux answers this.
-static bool is_delivering(int socket) {
-  int size;
-  return ioctl(socket, TIOCOUTQ, &size) == 0 && size > 0;
-}
-
-// Input to a closed socket resets it, and the peer loses all that's still on its way. So the peer's
-// time to hang up only runs once the closing frame has reached it.
-static void linger(int socket) {
-  shutdown(socket, SHUT_WR);
+// Ignores what the peer sends until it hangs up, or its time to do so is over.
+static void wait_for_hang_up(int socket) {
   char ignored[1 << 14];
   struct pollfd wanted = {socket, POLLIN, 0};
-  time_t deadline = time(NULL) + LINGER_SECONDS;
-  while (time(NULL) < deadline) {
-    if (poll(&wanted, 1, 1000) > 0 && recv(socket, ignored, sizeof ignored, MSG_DONTWAIT) <= 0) return;
-    if (is_delivering(socket)) deadline = time(NULL) + LINGER_SECONDS;
+  Linger linger = {0};
+  while (keep_lingering(&linger, socket, LINGER_SECONDS)) {
+    bool has_input = poll(&wanted, 1, LINGER_POLL_MS) > 0;
+    if (has_input && recv(socket, ignored, sizeof ignored, MSG_DONTWAIT) <= 0) return;
   }
 }
 
@@ -119,5 +106,5 @@ int main(void) {
   serve(STDIN_FILENO, &assembler);
   print_ending(&assembler);
   wsassembler_drop_Assembler(&assembler);
-  linger(STDIN_FILENO);
+  wait_for_hang_up(STDIN_FILENO);
 }

@@ -2,15 +2,13 @@
 // whose queue is full, discarding its backlog. Each argument is the number of an inherited socket,
 // with its opening handshake already done. guests.py starts it that way. It ends when all the peers
 // have left.
-#include <errno.h>
 #include <poll.h>
 #include <stdio.h>
 #include <stdlib.h>
-#include <sys/ioctl.h>
 #include <sys/socket.h>
-#include <time.h>
 #include <unistd.h>
 
+#include "sockets.h"
 #include "wsassembler.h"
 
 enum {
@@ -23,7 +21,8 @@ enum {
   // of them. Otherwise one that pings faster than it reads would never get that frame.
   MAX_LATE_REPLIES = 1 << 20,
   POLICY_VIOLATION = 1008,
-  LINGER_SECONDS = 2,
+  // A peer has this long to answer the closing frame and hang up.
+  LINGER_SECONDS = 3,
 };
 
 typedef struct {
@@ -32,17 +31,13 @@ typedef struct {
   bool has_stopped_sending;
   // How many bytes of replies it has been given since it was closed.
   int64_t late_replies;
-  // When to give up on its hanging up. This is 0 until the closing frame has been written.
-  time_t deadline;
+  Linger linger;
 } Peer;
 
 typedef struct {
   Peer *peers;
   size_t count;
 } Room;
-
-// Any other error from a socket is the end of that connection, and mustn't end the room.
-static bool can_retry(void) { return errno == EAGAIN || errno == EWOULDBLOCK || errno == EINTR; }
 
 static int64_t waiting(const Peer *peer) {
   return wsassembler_Assembler_waiting_size(&peer->assembler);
@@ -102,24 +97,11 @@ static void drain(Peer *peer) {
   }
 }
 
-// True until the peer's system has acknowledged all that was written. Only Linux answers this.
-static bool is_delivering(int socket) {
-  int size;
-  return ioctl(socket, TIOCOUTQ, &size) == 0 && size > 0;
-}
-
-// Input to a closed socket resets it, and the peer loses all that's still on its way. So the peer's
-// time to answer and hang up only runs once the closing frame has reached it.
-static void linger_if_ended(Peer *peer) {
-  if (is_open(peer) || waiting(peer) > 0) return;
-  bool has_just_ended = peer->deadline == 0;
-  if (has_just_ended) shutdown(peer->socket, SHUT_WR);
-  if (has_just_ended || is_delivering(peer->socket)) peer->deadline = time(NULL) + LINGER_SECONDS;
-}
-
-static bool has_left(const Peer *peer) {
-  if (peer->has_stopped_sending) return waiting(peer) == 0;
-  return peer->deadline != 0 && time(NULL) > peer->deadline;
+// Returns false once all has been written, and the peer has hung up or its time to do so is over.
+static bool keep_serving(Peer *peer) {
+  if (waiting(peer) > 0) return true;
+  if (!is_open(peer) && !keep_lingering(&peer->linger, peer->socket, LINGER_SECONDS)) return false;
+  return !peer->has_stopped_sending;
 }
 
 static void serve_once(Room *room, struct pollfd *wanted) {
@@ -128,8 +110,7 @@ static void serve_once(Room *room, struct pollfd *wanted) {
     short events = (can_read(peer) ? POLLIN : 0) | (waiting(peer) > 0 ? POLLOUT : 0);
     wanted[i] = (struct pollfd){peer->socket, events, 0};
   }
-  // It wakes each second to look at the deadlines.
-  if (poll(wanted, room->count, 1000) < 0 && !can_retry()) {
+  if (poll(wanted, room->count, LINGER_POLL_MS) < 0 && !can_retry()) {
     perror("poll");
     exit(1);
   }
@@ -141,8 +122,7 @@ static void serve_once(Room *room, struct pollfd *wanted) {
       if (can_read(peer)) receive(room, peer);
       drain(peer);
     }
-    linger_if_ended(peer);
-    if (has_left(peer)) {
+    if (!keep_serving(peer)) {
       close(peer->socket);
       wsassembler_drop_Assembler(&peer->assembler);
       *peer = room->peers[--room->count];

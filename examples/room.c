@@ -63,23 +63,40 @@ static void relay(Room *room, const wsassembler_Message *message) {
   }
 }
 
-// Pushes what the socket has, and relays each message before the bytes after it are read.
-static void receive(Room *room, Peer *peer) {
-  uint8_t bytes[1 << 14];
-  ssize_t size = recv(peer->socket, bytes, sizeof bytes, MSG_DONTWAIT);
-  if (size == 0 || (size < 0 && !can_retry())) peer->has_stopped_sending = true;
-  if (peer->late_replies >= MAX_LATE_REPLIES) return;
-
-  bool is_late = !is_open(peer);
-  int64_t was_waiting = waiting(peer);
-  for (ssize_t at = 0; at < size;) {
-    wsassembler_Bytes rest = {bytes + at, (size_t)(size - at)};
+// Relays each message before the bytes after it are read.
+static void push_and_relay(Room *room, Peer *peer, wsassembler_Bytes bytes) {
+  for (size_t at = 0; at < bytes.size;) {
+    wsassembler_Bytes rest = {bytes.data + at, bytes.size - at};
     wsassembler_Pushed pushed = wsassembler_Assembler_push_until_message(&peer->assembler, rest);
     at += pushed.used;
     if (pushed.message.is_some) relay(room, &pushed.message.value);
     wsassembler_drop_Pushed(&pushed);
   }
-  if (is_late) peer->late_replies += waiting(peer) - was_waiting;
+}
+
+// A peer that's no longer open gives no messages, so all that this adds to its queue is replies.
+static void push_and_count_replies(Room *room, Peer *peer, wsassembler_Bytes bytes) {
+  int64_t was_waiting = waiting(peer);
+  push_and_relay(room, peer, bytes);
+  peer->late_replies += waiting(peer) - was_waiting;
+}
+
+// Reads what the socket has. Once a closed peer has had MAX_LATE_REPLIES, its input is thrown away. It
+// still has to be read, since the peer may not read until it has written, and to see it hang up.
+static void receive(Room *room, Peer *peer) {
+  uint8_t bytes[1 << 14];
+  ssize_t size = recv(peer->socket, bytes, sizeof bytes, MSG_DONTWAIT);
+  if (size <= 0) {
+    if (size == 0 || !can_retry()) peer->has_stopped_sending = true;
+    return;
+  }
+
+  wsassembler_Bytes received = {bytes, (size_t)size};
+  if (is_open(peer)) {
+    push_and_relay(room, peer, received);
+  } else if (peer->late_replies < MAX_LATE_REPLIES) {
+    push_and_count_replies(room, peer, received);
+  }
 }
 
 // Writes as much of the queue as the socket takes, a stretch at a time.

@@ -44,7 +44,7 @@ static bool receive(int socket, wsassembler_Assembler *assembler) {
   return size > 0;
 }
 
-// Writes as much of the queue as the socket takes.
+// Writes as much of the next stretch of the queue as the socket takes.
 static void drain(int socket, wsassembler_Assembler *assembler) {
   wsassembler_Bytes output = wsassembler_Assembler_output(assembler);
   ssize_t sent = send(socket, output.data, output.size, MSG_DONTWAIT | MSG_NOSIGNAL);
@@ -60,7 +60,7 @@ static void drain(int socket, wsassembler_Assembler *assembler) {
 static void serve(int socket, wsassembler_Assembler *assembler) {
   bool is_reading = true;
   for (;;) {
-    size_t waiting = wsassembler_Assembler_output(assembler).size;
+    int64_t waiting = wsassembler_Assembler_waiting_size(assembler);
     bool is_open = wsassembler_Assembler_status(assembler).kind == wsassembler_Status_open;
     if (!(is_reading && is_open) && waiting == 0) return;
 

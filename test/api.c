@@ -1,42 +1,13 @@
 // Tests what only a C caller sees: the library's memory, and the rules of its calls.
-#include "client.h"
+#include "counting.h"
 
-enum { BIG = 1 << 20, IDLE_MEMORY = 20000 };
+enum { IDLE_MEMORY = 20000 };
 
-// An allocator that counts the bytes in use. Each block's size is kept in front of it.
-static size_t bytes_in_use;
-
-static size_t block_size(void *block) { return block ? *(size_t *)((max_align_t *)block - 1) : 0; }
-
-static void *resize(void *block, size_t size) {
-  bytes_in_use += size - block_size(block);
-  max_align_t *start = realloc(block ? (max_align_t *)block - 1 : NULL, sizeof *start + size);
-  EXPECT(start);
-  *(size_t *)start = size;
-  return start + 1;
-}
-
-static void *allocate(size_t size) { return resize(NULL, size); }
-static void *allocate_zeros(size_t size) { return memset(allocate(size), 0, size); }
-
-static void release(void *block) {
-  bytes_in_use -= block_size(block);
-  if (block) free((max_align_t *)block - 1);
-}
-
-static const wsassembler_Allocator counting = {allocate, allocate_zeros, resize, release};
-
-static uint8_t zeros[BIG], wire[BIG + MAX_HEADER_SIZE];
 static int delivered;
-
-static void count_message(void *context, wsassembler_Kind kind, wsassembler_Bytes payload) {
-  (void)context, (void)kind, (void)payload;
-  delivered++;
-}
 
 static uint8_t push(wsassembler_Assembler *assembler, const uint8_t *bytes, size_t size) {
   wsassembler_Bytes pushed = {bytes, size};
-  return wsassembler_Assembler_push(assembler, pushed, count_message, NULL).kind;
+  return wsassembler_Assembler_push(assembler, pushed, count_message, &delivered).kind;
 }
 
 static void a_declared_length_takes_no_memory(wsassembler_Assembler *assembler) {

@@ -16,6 +16,8 @@
 enum { CONTINUATION = 0, TEXT = 1, BINARY = 2, CLOSE = 8, PING = 9, PONG = 10, FINAL = 0x80 };
 enum { MAX_HEADER_SIZE = 14 };
 
+static inline size_t smaller(size_t a, size_t b) { return a < b ? a : b; }
+
 // Writes a masked frame at `out`, and returns its size.
 static size_t put_frame(uint8_t *out, uint8_t first, const void *payload, size_t size) {
   static const uint8_t mask[4] = {0x37, 0xfa, 0x21, 0x3d};

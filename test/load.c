@@ -19,8 +19,6 @@ static double seconds(void) {
   return now.tv_sec + now.tv_nsec / 1e9;
 }
 
-static size_t smaller(size_t a, size_t b) { return a < b ? a : b; }
-
 static void print_speed(const char *name, size_t size, size_t count, double taken) {
   printf("%-42s %8.0f MB/s %13.0f ns a message\n", name, size / taken / 1e6, taken * 1e9 / count);
 }

@@ -1,43 +1,6 @@
 // Tests that a connection never runs out of the memory that README.md asks for.
-#include <stddef.h>
-
-#include "client.h"
+#include "counting.h"
 #include "readme.h"
-
-// An allocator that refuses to exceed its pool, even for a moment. Each block's size is kept in front
-// of it.
-static size_t pool_size, bytes_in_use;
-
-static size_t block_size(void *block) { return block ? *(size_t *)((max_align_t *)block - 1) : 0; }
-
-static void *allocate(size_t size) {
-  if (bytes_in_use + size > pool_size) return NULL;
-  max_align_t *start = malloc(sizeof *start + size);
-  EXPECT(start);
-  bytes_in_use += *(size_t *)start = size;
-  return start + 1;
-}
-
-static void release(void *block) {
-  bytes_in_use -= block_size(block);
-  if (block) free((max_align_t *)block - 1);
-}
-
-static void *allocate_zeros(size_t size) {
-  void *block = allocate(size);
-  return block ? memset(block, 0, size) : NULL;
-}
-
-// This never resizes in place, which is the worst that an allocator can do.
-static void *resize(void *block, size_t size) {
-  void *moved = allocate(size);
-  if (!moved || !block) return moved;
-  memcpy(moved, block, block_size(block) < size ? block_size(block) : size);
-  release(block);
-  return moved;
-}
-
-static const wsassembler_Allocator pooled = {allocate, allocate_zeros, resize, release};
 
 static void *allocate_for_heap(void *context, size_t size) { return (void)context, allocate(size); }
 static void release_for_heap(void *context, void *block) { (void)context, release(block); }
@@ -49,11 +12,6 @@ static wsassembler_Heap own_heap, *heap;
 static wsassembler_Assembler assembler;
 
 #define CALL(name, ...) EXPECT(wsassembler_try_##name(heap, __VA_ARGS__) == wsassembler_RETURNED)
-
-enum { BIG = 1 << 20 };
-static uint8_t zeros[BIG], wire[BIG + MAX_HEADER_SIZE];
-
-static size_t smaller(size_t a, size_t b) { return a < b ? a : b; }
 
 static void begin(Source source, size_t memory, size_t limit, size_t fragment_size, size_t send_limit) {
   wsassembler_Heap limited = {.limit = memory};
@@ -77,11 +35,6 @@ static bool send_zeros(size_t size) {
 }
 
 static void consume(size_t size) { CALL(Assembler_consume_output, &assembler, size); }
-
-static void count_message(void *count, wsassembler_Kind kind, wsassembler_Bytes payload) {
-  (void)kind, (void)payload;
-  ++*(int *)count;
-}
 
 // Pushes a frame of zeros in pieces, and returns how many messages that delivered.
 static int push_zeros(uint8_t first, size_t size, size_t piece_size, bool has_callback) {
@@ -167,7 +120,7 @@ static void any_calls_fit(Source source, unsigned seed) {
 }
 
 int main(void) {
-  wsassembler_use_allocator(&pooled);
+  wsassembler_use_allocator(&counting);
   for (Source source = 0; source < SOURCES; source++) {
     for (unsigned seed = 1; seed <= 3000; seed++) any_calls_fit(source, seed);
     const size_t piece_sizes[] = {1000, 1460, 16384, sizeof wire};

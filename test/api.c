@@ -1,4 +1,7 @@
 // Tests what only a C caller sees: the library's memory, and the rules of its calls.
+//
+// These only measure memory between calls. A buffer that grows holds more for a moment, so README.md's
+// figures are higher, and memory.c tests those.
 #include "counting.h"
 
 enum { IDLE_MEMORY = 20000 };
@@ -24,7 +27,7 @@ static void a_delivered_message_is_freed(wsassembler_Assembler *assembler) {
   EXPECT(delivered == 1 && bytes_in_use < IDLE_MEMORY);
 }
 
-static void a_message_holds_at_most_twice_its_size(wsassembler_Assembler *assembler) {
+static void between_calls_a_message_holds_at_most_twice_its_size(wsassembler_Assembler *assembler) {
   size_t size = put_frame(wire, FINAL | BINARY, zeros, BIG);
   for (size_t at = 1; at <= size; at++) {
     push(assembler, wire + at - 1, 1);
@@ -116,7 +119,7 @@ static void a_message_may_be_sent_back_and_then_reused(wsassembler_Assembler *as
   EXPECT(output.size == 7 && memcmp(output.data, "\x82\x02Hi\x82\x01\x41", 7) == 0);
 }
 
-static void only_what_waits_takes_memory(wsassembler_Assembler *assembler) {
+static void between_calls_a_backlog_holds_at_most_four_times_the_send_limit(wsassembler_Assembler *assembler) {
   for (int i = 0; i < 3; i++) EXPECT(send_binary(assembler, zeros, BIG) == wsassembler_Verdict_accepted);
   size_t held = bytes_in_use;
   EXPECT(send_binary(assembler, zeros, BIG) == wsassembler_Verdict_full && bytes_in_use == held);
@@ -202,7 +205,7 @@ int main(void) {
   wsassembler_use_allocator(&counting);
   run(a_declared_length_takes_no_memory);
   run(a_delivered_message_is_freed);
-  run(a_message_holds_at_most_twice_its_size);
+  run(between_calls_a_message_holds_at_most_twice_its_size);
   run(an_unfinished_message_is_freed_at_a_close);
   run(a_queue_that_never_quite_drains_stays_small);
   run(no_bytes_may_be_a_null_pointer);
@@ -210,7 +213,7 @@ int main(void) {
   run(running_out_of_memory_loses_only_that_assembler);
   run(a_callback_may_use_another_assembler);
   run(a_message_may_be_sent_back_and_then_reused);
-  run(only_what_waits_takes_memory);
+  run(between_calls_a_backlog_holds_at_most_four_times_the_send_limit);
   run(a_discarded_backlog_is_freed_whatever_stays);
   run(a_discard_behind_a_begun_message_strands_no_memory);
   run(nothing_to_send_may_be_a_null_pointer);

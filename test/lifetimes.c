@@ -3,6 +3,7 @@
 #include <sys/mman.h>
 
 #include "client.h"
+// hosts.sh makes this from README.md's samples of C. It has `Peer`, `relay` and `take_output`.
 #include "readme.h"
 
 // Each bit says whether to refuse one of the coming allocations, starting with the lowest.
@@ -33,16 +34,24 @@ static void release(void *context, void *block) {
 enum { MAX_SIZE = 16384 };
 static uint8_t filler[MAX_SIZE], wire[MAX_SIZE + MAX_HEADER_SIZE];
 
-// Makes a call with the peer's heap, and notes and gives whether that lost its assembler.
-#define CALL(peer, ...) ((peer)->is_lost = wsassembler_TRY(&(peer)->heap, __VA_ARGS__))
+// Makes a call with the peer's heap, and notes whether that lost its assembler.
+#define ATTEMPT(peer, ...) \
+  (void)((peer)->is_lost = wsassembler_TRY(&(peer)->heap, __VA_ARGS__) != wsassembler_RETURNED)
+
+// The same, but it fails the test if the call stops.
+#define EXPECT_RETURN(peer, ...) \
+  do {                           \
+    ATTEMPT(peer, __VA_ARGS__);  \
+    EXPECT(!(peer)->is_lost);    \
+  } while (0)
 
 static void join(Peer *peer) {
   *peer = (Peer){.heap = {.allocate = allocate, .release = release}};
-  EXPECT(!CALL(peer, wsassembler_Assembler_new(MAX_SIZE, &peer->assembler)));
+  EXPECT_RETURN(peer, wsassembler_Assembler_new(MAX_SIZE, &peer->assembler));
 }
 
 static void leave(Peer *peer) {
-  CALL(peer, wsassembler_drop_Assembler(&peer->assembler));
+  ATTEMPT(peer, wsassembler_drop_Assembler(&peer->assembler));
   EXPECT(peer->heap.size == 0);
 }
 
@@ -50,9 +59,8 @@ static void leave(Peer *peer) {
 static bool say(Peer *peers, size_t count, Peer *sender, size_t size) {
   wsassembler_Bytes bytes = {wire, put_frame(wire, FINAL | BINARY, filler, size)};
   wsassembler_Pushed pushed;
-  if (CALL(sender, pushed = wsassembler_Assembler_push_until_message(&sender->assembler, bytes))) {
-    return false;
-  }
+  ATTEMPT(sender, pushed = wsassembler_Assembler_push_until_message(&sender->assembler, bytes));
+  if (sender->is_lost) return false;
   EXPECT(pushed.message.is_some);
   relay(peers, count, sender, &pushed);
   return true;
@@ -67,7 +75,7 @@ static void a_message_is_relayed_whole_though_its_senders_heap_runs_out(void) {
     wsassembler_Bytes output = wsassembler_Assembler_output(&b->assembler);
     EXPECT(output.size == 1004 && memcmp(output.data, "\x82\x7e\x03\xe8", 4) == 0);
     EXPECT(memcmp(output.data + 4, filler, 1000) == 0);
-    EXPECT(!CALL(b, wsassembler_Assembler_consume_output(&b->assembler, 1004)));
+    EXPECT_RETURN(b, wsassembler_Assembler_consume_output(&b->assembler, 1004));
   }
   leave(a), leave(b);
 }
@@ -122,7 +130,7 @@ typedef struct {
 } Writer;
 
 static void begin_write(Peer *peer, Writer *writer, size_t most) {
-  EXPECT(!CALL(peer, writer->pending_size = take_output(&peer->assembler, writer->pending, most)));
+  EXPECT_RETURN(peer, writer->pending_size = take_output(&peer->assembler, writer->pending, most));
 }
 
 static void finish_write(Writer *writer) {
@@ -136,9 +144,9 @@ static void a_write_may_finish_after_a_send(void) {
   Peer peer;
   join(&peer);
   wsassembler_Bytes hello = {(const uint8_t *)"Hello, world", 12}, more = {filler, 200};
-  EXPECT(!CALL(&peer, wsassembler_Assembler_send(&peer.assembler, wsassembler_Kind_text, hello)));
+  EXPECT_RETURN(&peer, wsassembler_Assembler_send(&peer.assembler, wsassembler_Kind_text, hello));
   begin_write(&peer, &writer, MAX_SIZE);
-  EXPECT(!CALL(&peer, wsassembler_Assembler_send(&peer.assembler, wsassembler_Kind_binary, more)));
+  EXPECT_RETURN(&peer, wsassembler_Assembler_send(&peer.assembler, wsassembler_Kind_binary, more));
   finish_write(&writer);
   begin_write(&peer, &writer, MAX_SIZE);
   finish_write(&writer);
@@ -166,7 +174,7 @@ static void make_change(wsassembler_Assembler *assembler, Change change, size_t 
 }
 
 static void change_peer(Peer *peer, Change change, size_t size) {
-  EXPECT(!CALL(peer, make_change(&peer->assembler, change, size)));
+  EXPECT_RETURN(peer, make_change(&peer->assembler, change, size));
 }
 
 // Two daemons make the same calls, and one's writes finish at once.
@@ -201,9 +209,9 @@ static void a_loan_outlasts_every_call_that_does_not_change_its_assembler(void) 
   wsassembler_Assembler *assembler = &peer.assembler;
   wsassembler_Bytes message = {wire, put_frame(wire, FINAL | TEXT, "Hi", 2)};
   wsassembler_Pushed pushed;
-  EXPECT(!CALL(&peer, pushed = wsassembler_Assembler_push_until_message(assembler, message)));
+  EXPECT_RETURN(&peer, pushed = wsassembler_Assembler_push_until_message(assembler, message));
   wsassembler_Bytes closing = {wire, put_frame(wire, FINAL | CLOSE, "\x03\xe8" "bye", 5)};
-  EXPECT(!CALL(&peer, wsassembler_Assembler_push(assembler, closing, ignore, NULL)));
+  EXPECT_RETURN(&peer, wsassembler_Assembler_push(assembler, closing, ignore, NULL));
 
   wsassembler_Bytes output = wsassembler_Assembler_output(assembler);
   wsassembler_Bytes reason = wsassembler_Assembler_close_reason(assembler);
@@ -212,9 +220,10 @@ static void a_loan_outlasts_every_call_that_does_not_change_its_assembler(void) 
   EXPECT(wsassembler_Assembler_waiting_size(assembler) == 4);
   EXPECT(wsassembler_Assembler_status(assembler).closed == 1000);
   EXPECT(!wsassembler_Assembler_is_ping_unanswered(assembler));
-  EXPECT(!CALL(&peer, wsassembler_drop_Pushed(&pushed)));
+  EXPECT_RETURN(&peer, wsassembler_drop_Pushed(&pushed));
   refusals = 1;
-  EXPECT(CALL(&other, wsassembler_Assembler_send(&other.assembler, wsassembler_Kind_text, reason)));
+  ATTEMPT(&other, wsassembler_Assembler_send(&other.assembler, wsassembler_Kind_text, reason));
+  EXPECT(other.is_lost);
 
   EXPECT(memcmp(output.data, "\x88\x02\x03\xe8", 4) == 0 && memcmp(reason.data, "bye", 3) == 0);
   leave(&peer), leave(&other);

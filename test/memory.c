@@ -1,5 +1,6 @@
 // Tests that a connection never runs out of the memory that README.md asks for.
 #include "counting.h"
+// hosts.sh makes this from README.md's samples of C. It has `memory_for`.
 #include "readme.h"
 
 static void *allocate_for_heap(void *context, size_t size) { return (void)context, allocate(size); }
@@ -11,7 +12,8 @@ typedef enum { LIMITED_HEAP, HEAP_WITH_ALLOCATOR, NO_HEAP, SOURCES } Source;
 static wsassembler_Heap own_heap, *heap;
 static wsassembler_Assembler assembler;
 
-#define CALL(name, ...) EXPECT(wsassembler_try_##name(heap, __VA_ARGS__) == wsassembler_RETURNED)
+// Calls `wsassembler_NAME` with that heap, and fails the test if the call stops.
+#define EXPECT_RETURN(name, ...) EXPECT(wsassembler_try_##name(heap, __VA_ARGS__) == wsassembler_RETURNED)
 
 static void begin(Source source, size_t memory, size_t limit, size_t fragment_size, size_t send_limit) {
   wsassembler_Heap limited = {.limit = memory};
@@ -19,22 +21,22 @@ static void begin(Source source, size_t memory, size_t limit, size_t fragment_si
   own_heap = source == LIMITED_HEAP ? limited : with_allocator;
   heap = source == NO_HEAP ? NULL : &own_heap;
   pool_size = source == LIMITED_HEAP ? SIZE_MAX : memory;
-  CALL(Assembler_with_settings, limit, fragment_size, send_limit, &assembler);
+  EXPECT_RETURN(Assembler_with_settings, limit, fragment_size, send_limit, &assembler);
 }
 
 static void end(void) {
-  CALL(drop_Assembler, &assembler);
+  EXPECT_RETURN(drop_Assembler, &assembler);
   EXPECT(bytes_in_use == 0);
 }
 
 static bool send_zeros(size_t size) {
   wsassembler_Bytes payload = {zeros, size};
   wsassembler_Verdict verdict;
-  CALL(Assembler_send, &assembler, wsassembler_Kind_binary, payload, &verdict);
+  EXPECT_RETURN(Assembler_send, &assembler, wsassembler_Kind_binary, payload, &verdict);
   return verdict == wsassembler_Verdict_accepted;
 }
 
-static void consume(size_t size) { CALL(Assembler_consume_output, &assembler, size); }
+static void consume(size_t size) { EXPECT_RETURN(Assembler_consume_output, &assembler, size); }
 
 // Pushes a frame of zeros in pieces, and returns how many messages that delivered.
 static int push_zeros(uint8_t first, size_t size, size_t piece_size, bool has_callback) {
@@ -44,12 +46,12 @@ static int push_zeros(uint8_t first, size_t size, size_t piece_size, bool has_ca
     wsassembler_Bytes piece = {wire + at, smaller(piece_size, wire_size - at)};
     if (has_callback) {
       wsassembler_Status status;
-      CALL(Assembler_push, &assembler, piece, count_message, &count, &status);
+      EXPECT_RETURN(Assembler_push, &assembler, piece, count_message, &count, &status);
     } else {
       wsassembler_Pushed pushed;
-      CALL(Assembler_push_until_message, &assembler, piece, &pushed);
+      EXPECT_RETURN(Assembler_push_until_message, &assembler, piece, &pushed);
       count += pushed.message.is_some;
-      CALL(drop_Pushed, &pushed);
+      EXPECT_RETURN(drop_Pushed, &pushed);
     }
   }
   return count;
@@ -90,7 +92,7 @@ static void add_replies(size_t reply_size) {
     if (rand() % 2) {
       push_zeros(FINAL | PING, payload.size, sizeof wire, true);
     } else {
-      CALL(Assembler_ping, &assembler, payload, &verdict);
+      EXPECT_RETURN(Assembler_ping, &assembler, payload, &verdict);
     }
   }
 }
@@ -112,10 +114,10 @@ static void any_calls_fit(Source source, unsigned seed) {
     size_t lent = wsassembler_Assembler_output(&assembler).size;
     consume(rand() % 40 == 0 ? draw(lent) : lent / (10 + rand() % 40));
     int64_t discarded;
-    if (rand() % 80 == 0) CALL(Assembler_discard_messages, &assembler, &discarded);
+    if (rand() % 80 == 0) EXPECT_RETURN(Assembler_discard_messages, &assembler, &discarded);
   }
   wsassembler_Verdict verdict;
-  CALL(Assembler_close, &assembler, 1000, (wsassembler_Bytes){zeros, 123}, &verdict);
+  EXPECT_RETURN(Assembler_close, &assembler, 1000, (wsassembler_Bytes){zeros, 123}, &verdict);
   end();
 }
 

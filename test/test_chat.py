@@ -7,18 +7,14 @@ import tempfile
 import threading
 import unittest
 
-from peer import BINARY, CLOSE, CONTINUATION, PING, TEXT, connect, frame, read_to_end
-
-CHAT = "tmp/hosts/chat"
-LIMIT = 1 << 20
+from harness import CHAT, MAX_MESSAGE_SIZE, serving, unix
+from peer import BINARY, CLOSE, CONTINUATION, PING, TEXT, frame, read_to_end
 
 
 def converse(wire, head_start=0):
     """Returns what the daemon printed and replied, and whether the sender was held up at first."""
     with tempfile.TemporaryFile() as printed:
-        connection, daemon = connect(CHAT, printed)
-        with connection:
-            connection.settimeout(60)
+        with serving(CHAT, unix, 1, printed) as (_, connection):
 
             def send():
                 connection.sendall(wire)
@@ -30,44 +26,40 @@ def converse(wire, head_start=0):
             was_held_up = sender.is_alive()
             replies = read_to_end(connection)
             sender.join()
-        assert daemon.wait(60) == 0
         printed.seek(0)
         return printed.read().decode(), replies, was_held_up
 
 
 def hang_up_at_once(wire, printed):
-    ours, theirs = socket.socketpair()
-    with theirs:
+    def already_hung_up():
+        ours, theirs = unix()
         with ours:
             ours.sendall(wire)
-        return subprocess.Popen([CHAT], stdin=theirs, stdout=printed)
+        return ours, theirs
+
+    with serving(CHAT, already_hung_up, 1, printed):
+        pass
 
 
 def hang_up_with_a_reply_unread(wire, printed):
-    connection, daemon = connect(CHAT, printed)
-    with connection:
-        connection.settimeout(60)
+    with serving(CHAT, unix, 1, printed) as (_, connection):
         connection.sendall(frame(PING, b""))
         connection.recv(1, socket.MSG_PEEK)
         connection.sendall(wire)
-    return daemon
 
 
 def stop_reading(wire, printed):
-    connection, daemon = connect(CHAT, printed)
-    with connection:
-        connection.settimeout(60)
+    with serving(CHAT, unix, 1, printed) as (_, connection):
         connection.shutdown(socket.SHUT_RD)
         connection.sendall(wire)
-    return daemon
 
 
 def heard(leave, wire):
-    """Returns the daemon's exit code and what it printed, for a peer that sends and leaves."""
+    """Returns what the daemon printed, for a peer that sends and leaves."""
     with tempfile.TemporaryFile() as printed:
-        code = leave(wire, printed).wait(60)
+        leave(wire, printed)
         printed.seek(0)
-        return code, printed.read().decode()
+        return printed.read().decode()
 
 
 class Chat(unittest.TestCase):
@@ -79,10 +71,10 @@ class Chat(unittest.TestCase):
         )
 
     def test_a_message_at_the_limit_and_one_over_it(self):
-        start = frame(BINARY, bytes(LIMIT - 1), is_final=False)
+        start = frame(BINARY, bytes(MAX_MESSAGE_SIZE - 1), is_final=False)
         wire = start + frame(CONTINUATION, b"a") + start + frame(CONTINUATION, b"ab")[:2]
         printed, replies, _ = converse(wire)
-        self.assertEqual(printed, f"binary: {LIMIT} bytes\nrefused: too big\n")
+        self.assertEqual(printed, f"binary: {MAX_MESSAGE_SIZE} bytes\nrefused: too big\n")
         self.assertEqual(replies, b"\x88\x02\x03\xf1")
 
     def test_a_peer_that_is_slow_to_read_gets_every_reply(self):
@@ -111,9 +103,7 @@ class Chat(unittest.TestCase):
     def test_a_peer_that_hangs_up_without_its_replies_is_still_heard(self):
         long_enough_for_two_reads = frame(BINARY, bytes(20_000))
         wire = frame(PING, b"") + long_enough_for_two_reads + frame(CLOSE, b"\x03\xe8bye")
-        self.assertEqual(
-            heard(hang_up_at_once, wire), (0, "binary: 20000 bytes\nclosed: 1000 bye\n")
-        )
+        self.assertEqual(heard(hang_up_at_once, wire), "binary: 20000 bytes\nclosed: 1000 bye\n")
 
     def test_all_that_a_peer_sent_is_heard_however_and_whenever_it_leaves(self):
         steps = [
@@ -138,7 +128,7 @@ class Chat(unittest.TestCase):
                 for ending in endings:
                     frames, lines = zip(*steps[:count], ending)
                     with self.subTest(leave.__name__, count=count, ending=ending):
-                        self.assertEqual(heard(leave, b"".join(frames)), (0, "".join(lines)))
+                        self.assertEqual(heard(leave, b"".join(frames)), "".join(lines))
 
 
 unittest.main()

@@ -1,61 +1,17 @@
 """Tests how the examples end a connection. hosts.sh builds them and runs this."""
 
 import socket
-import subprocess
 import time
 import unittest
 from concurrent.futures import ThreadPoolExecutor
-from contextlib import ExitStack, contextmanager, suppress
+from contextlib import suppress
 from itertools import product
 
-from hearing import PONG, heard_by
-from peer import BINARY, CLOSE, PING, TEXT, frame
+from harness import A_FEW_SECONDS, CHAT, ROOM, closing, heard_by, say_largest_messages, say_lines
+from harness import serving, tcp, unix
+from peer import BINARY, CLOSE, PING, PONG, TEXT, frame
 
-CHAT, ROOM = "tmp/hosts/chat", "tmp/hosts/room"
-A_FEW_SECONDS = 6
 UNMASKED = b"\x81\x00"
-
-
-def tcp():
-    with socket.create_server(("127.0.0.1", 0)) as server:
-        return socket.create_connection(server.getsockname()), server.accept()[0]
-
-
-def unix():
-    return socket.socketpair()
-
-
-@contextmanager
-def serving(program, connect, count):
-    """Gives the running program and its peers, and expects it to end once they have hung up."""
-    ours, theirs = zip(*(connect() for _ in range(count)))
-    numbers = [connection.fileno() for connection in theirs]
-    # The room serves its arguments, and chat its standard input.
-    daemon = subprocess.Popen(
-        [program, *map(str, numbers)], pass_fds=numbers, stdin=theirs[0], stdout=subprocess.DEVNULL
-    )
-    try:
-        with ExitStack() as stack:
-            for guest, connection in zip(ours, theirs):
-                connection.close()
-                stack.enter_context(guest).settimeout(60)
-            yield daemon, *ours
-        assert daemon.wait(A_FEW_SECONDS) == 0
-    finally:
-        daemon.kill()
-        daemon.wait()
-
-
-def closing(code):
-    return CLOSE, code.to_bytes(2, "big")
-
-
-def say_lines(talker, lines):
-    echoes = heard_by(talker)
-    for at in range(0, len(lines), 500):
-        batch = lines[at : at + 500]
-        talker.sendall(b"".join(frame(*line) for line in batch))
-        assert [next(echoes) for _ in batch] == batch
 
 
 def read_slowly(guest, pace, seconds, talk):
@@ -109,17 +65,15 @@ EVERY_ENDING = (ROOM, CHAT), LAST_WORDS, SOCKETS, TALK
 
 
 def a_full_peer_gets_its_1008():
-    lines = [(TEXT, b"%120d" % number) for number in range(100_000)]
     with serving(ROOM, tcp, 2) as (_, talker, idler):
-        say_lines(talker, lines)
+        lines = say_lines(talker, 100_000)
         *heard, last = read_slowly(idler, 2000 * 120, 6, pings)
     assert heard and heard == lines[: len(heard)] and last == closing(1008)
 
 
 def a_refused_peer_gets_every_line_and_its_1002():
-    lines = [(TEXT, b"%120d" % number) for number in range(20_000)]
     with serving(ROOM, tcp, 2) as (_, talker, idler):
-        say_lines(talker, lines)
+        lines = say_lines(talker, 20_000)
         idler.sendall(UNMASKED)
         assert read_slowly(idler, 2000 * 120, 6, pings) == [*lines, closing(1002)]
 
@@ -155,11 +109,7 @@ def a_dropped_peer_can_still_read_what_its_system_has(program):
 
 def fill_the_queue(talker):
     """Says more than the room and a socket can hold for a peer that isn't reading."""
-    message, echoes = (BINARY, bytes(1 << 20)), heard_by(talker)
-    for wire in [frame(*message)] * 12:
-        talker.sendall(wire)
-        assert next(echoes) == message
-    return message
+    return say_largest_messages(talker, 12)
 
 
 def a_full_peer_gets_whole_messages_and_its_1008(connect, talk):
@@ -167,9 +117,9 @@ def a_full_peer_gets_whole_messages_and_its_1008(connect, talk):
         # Reading a whole message at once can grow the buffer until it holds all the rest. The peer is
         # then dropped, as README.md says, which another case tests.
         idler.setsockopt(socket.SOL_SOCKET, socket.SO_RCVBUF, 1 << 17)
-        message = fill_the_queue(talker)
+        messages = fill_the_queue(talker)
         *heard, last = read_slowly(idler, 500_000, A_FEW_SECONDS, talk)
-    assert set(heard) == {message} and last == closing(1008)
+    assert heard and heard == messages[: len(heard)] and last == closing(1008)
 
 
 def a_full_peer_that_pings_faster_than_it_reads_gets_its_1008(connect):
@@ -179,7 +129,7 @@ def a_full_peer_that_pings_faster_than_it_reads_gets_its_1008(connect):
                 guest.sendall(wire)
 
     with ThreadPoolExecutor(1) as pool, serving(ROOM, connect, 2) as (_, talker, idler):
-        message = fill_the_queue(talker)
+        messages = fill_the_queue(talker)
         pool.submit(flood, idler, frame(PING, bytes(125)) * 1000)
         heard, deadline = [], time.monotonic() + 30
         for count, item in enumerate(heard_by(idler)):
@@ -188,7 +138,8 @@ def a_full_peer_that_pings_faster_than_it_reads_gets_its_1008(connect):
                 heard.append(item)
             if count % 100 == 0:
                 time.sleep(0.01)
-    assert set(heard[:-1]) == {message} and heard[-1] == closing(1008)
+    *whole, last = heard
+    assert whole and whole == messages[: len(whole)] and last == closing(1008)
 
 
 def a_peer_that_has_had_it_all_is_dropped(program, code, connect, talk):

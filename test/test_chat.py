@@ -1,4 +1,4 @@
-"""Drives the chat example over a real socket. hosts.sh builds it and runs this."""
+"""Tests what the chat example prints and replies. hosts.sh builds it and runs this."""
 
 import socket
 import subprocess

@@ -7,11 +7,16 @@ from concurrent.futures import ThreadPoolExecutor
 from contextlib import suppress
 from itertools import product
 
-from harness import A_FEW_SECONDS, CHAT, ROOM, closing, heard_by, say_largest_messages, say_lines
-from harness import serving, tcp, unix
+from harness import A_FEW_SECONDS, CHAT, MAX_MESSAGE_SIZE, ROOM, closing, heard_by
+from harness import say_largest_messages, say_lines, serving, tcp, unix
 from peer import BINARY, CLOSE, PING, PONG, TEXT, frame
 
 UNMASKED = b"\x81\x00"
+
+
+def fill_the_queue(talker):
+    """Says more than the room and a socket can hold for a peer that isn't reading."""
+    return say_largest_messages(talker, 12)
 
 
 def read_slowly(guest, pace, seconds, talk):
@@ -59,12 +64,17 @@ def hangs_up_its_side(guest):
 
 
 TALK = keeps_quiet, pings, chats, closes, babbles, hangs_up_its_side
-LAST_WORDS = {1000: frame(*closing(1000)), 1002: UNMASKED}
+# What a peer can send to be given a closing frame with each code.
+LAST_WORDS = {
+    1000: frame(*closing(1000)),
+    1002: UNMASKED,
+    1009: frame(BINARY, bytes(MAX_MESSAGE_SIZE + 1)),
+}
 SOCKETS = tcp, unix
-EVERY_ENDING = (ROOM, CHAT), LAST_WORDS, SOCKETS, TALK
+EVERY_ENDING = (ROOM, CHAT), (1000, 1002), SOCKETS, TALK
 
 
-def a_full_peer_gets_its_1008():
+def a_full_peer_gets_whole_lines_and_its_1008():
     with serving(ROOM, tcp, 2) as (_, talker, idler):
         lines = say_lines(talker, 100_000)
         *heard, last = read_slowly(idler, 2000 * 120, 6, pings)
@@ -78,13 +88,6 @@ def a_refused_peer_gets_every_line_and_its_1002():
         assert read_slowly(idler, 2000 * 120, 6, pings) == [*lines, closing(1002)]
 
 
-def a_closed_peer_that_never_hangs_up_is_dropped():
-    with serving(ROOM, tcp, 1) as (room, guest):
-        guest.sendall(frame(*closing(1000)))
-        assert list(heard_by(guest)) == [closing(1000)]
-        assert room.wait(A_FEW_SECONDS) == 0
-
-
 def a_slow_peer_gets_all_and_its_closing_frame(program, code, connect, talk):
     # The closing frame is soon written, but is still on its way when the few seconds are up.
     size = {tcp: 1_000_000, unix: 100_000}[connect]
@@ -94,22 +97,6 @@ def a_slow_peer_gets_all_and_its_closing_frame(program, code, connect, talk):
         guest.sendall(b"".join(frame(asked, payload) for payload in payloads) + LAST_WORDS[code])
         heard = read_slowly(guest, 10_000, A_FEW_SECONDS, talk)
     assert heard == [*((answered, payload) for payload in payloads), closing(code)]
-
-
-def a_dropped_peer_can_still_read_what_its_system_has(program):
-    payloads = [b"%125d" % number for number in range(100)]
-    with serving(program, tcp, 1) as (daemon, guest):
-        guest.sendall(b"".join(frame(PING, payload) for payload in payloads) + UNMASKED)
-        assert daemon.wait(A_FEW_SECONDS) == 0
-        with suppress(BrokenPipeError):
-            while True:
-                pings(guest)
-        assert list(heard_by(guest)) == [*((PONG, payload) for payload in payloads), closing(1002)]
-
-
-def fill_the_queue(talker):
-    """Says more than the room and a socket can hold for a peer that isn't reading."""
-    return say_largest_messages(talker, 12)
 
 
 def a_full_peer_gets_whole_messages_and_its_1008(connect, talk):
@@ -142,7 +129,7 @@ def a_full_peer_that_pings_faster_than_it_reads_gets_its_1008(connect):
     assert whole and whole == messages[: len(whole)] and last == closing(1008)
 
 
-def a_peer_that_has_had_it_all_is_dropped(program, code, connect, talk):
+def a_peer_that_never_hangs_up_is_dropped(program, code, connect, talk):
     with serving(program, connect, 1) as (daemon, guest):
         guest.sendall(LAST_WORDS[code])
         assert list(heard_by(guest)) == [closing(code)]
@@ -154,6 +141,17 @@ def a_peer_that_has_had_it_all_is_dropped(program, code, connect, talk):
             time.sleep(0.5)
 
 
+def a_dropped_peer_can_still_read_what_its_system_has(program):
+    payloads = [b"%125d" % number for number in range(100)]
+    with serving(program, tcp, 1) as (daemon, guest):
+        guest.sendall(b"".join(frame(PING, payload) for payload in payloads) + UNMASKED)
+        assert daemon.wait(A_FEW_SECONDS) == 0
+        with suppress(BrokenPipeError):
+            while True:
+                pings(guest)
+        assert list(heard_by(guest)) == [*((PONG, payload) for payload in payloads), closing(1002)]
+
+
 class Endings(unittest.TestCase):
     def side_by_side(self, cases):
         """Each case is a function and its arguments, and spends most of its time waiting."""
@@ -163,12 +161,11 @@ class Endings(unittest.TestCase):
             with self.subTest(" ".join(getattr(part, "__name__", str(part)) for part in case)):
                 run.result()
 
-    def test_the_room_with_a_slow_peer_that_pings_and_one_that_stays(self):
+    def test_a_peer_that_is_many_lines_behind_and_pings_gets_its_closing_frame(self):
         self.side_by_side(
             [
-                (a_full_peer_gets_its_1008,),
+                (a_full_peer_gets_whole_lines_and_its_1008,),
                 (a_refused_peer_gets_every_line_and_its_1002,),
-                (a_closed_peer_that_never_hangs_up_is_dropped,),
             ]
         )
 
@@ -184,7 +181,8 @@ class Endings(unittest.TestCase):
     def test_a_peer_that_has_had_everything_is_dropped_whatever_it_sends(self):
         self.side_by_side(
             [
-                *product([a_peer_that_has_had_it_all_is_dropped], *EVERY_ENDING),
+                *product([a_peer_that_never_hangs_up_is_dropped], *EVERY_ENDING),
+                (a_peer_that_never_hangs_up_is_dropped, ROOM, 1009, unix, keeps_quiet),
                 *product([a_dropped_peer_can_still_read_what_its_system_has], [ROOM, CHAT]),
             ]
         )

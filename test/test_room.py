@@ -1,4 +1,4 @@
-"""Drives the room example over real sockets. hosts.sh builds it and runs this."""
+"""Tests what the room example relays, and to whom. hosts.sh builds it and runs this."""
 
 import subprocess
 import sys
@@ -6,8 +6,7 @@ import unittest
 from concurrent.futures import ThreadPoolExecutor, wait
 from socket import SO_SNDBUF, SOL_SOCKET
 
-from harness import MAX_MESSAGE_SIZE, ROOM, closing, heard_by, say_largest_messages, say_lines
-from harness import serving, unix
+from harness import ROOM, closing, heard_by, say_largest_messages, say_lines, serving, unix
 from peer import BINARY, CLOSE, CONTINUATION, PING, PONG, TEXT, frame, read_to_end
 
 
@@ -117,12 +116,6 @@ class Room(unittest.TestCase):
                 self.assertTrue([next(heard) for _ in messages] == messages)
                 listener.sendall(frame(CLOSE, b""))
                 self.assertEqual(list(heard), [(CLOSE, b"")])
-
-    def test_a_refused_peer_that_never_hangs_up_is_dropped(self):
-        with serving(ROOM, unix, 1) as (room, guest):
-            guest.sendall(frame(BINARY, bytes(MAX_MESSAGE_SIZE + 1)))
-            self.assertEqual(list(heard_by(guest)), [closing(1009)])
-            self.assertEqual(room.wait(60), 0)
 
 
 unittest.main()

@@ -1,26 +1,37 @@
 # wsassembler
 
-A library for a C daemon that turns a WebSocket client's masked, fragmented frames (RFC 6455) into
-whole messages, and answers its pings and closing frames. The daemon's own messages, pings and close
-go through the same output queue. It keeps its own sockets and does the opening handshake.
+This is a library for a chat daemon, or any other WebSocket server, that's written in C. The daemon
+keeps its own sockets and does the opening handshake, and then gives the library the bytes that a
+client sends. The library turns those masked, fragmented frames (RFC 6455) into whole messages, checks
+that text is valid UTF-8, and answers pings and closing frames. Those replies wait in an output queue,
+with the daemon's own messages, pings and close, until the daemon writes them to the socket.
+
+It's written in Stet, and its main promises are [proved](#whats-proved), such as that messages arrive
+and leave whole and in order. The proofs [have their bounds](#where-the-proofs-stop), and its memory,
+its speed and the examples are [only tested](#whats-only-tested). Read its [limits](#limits) before you
+let strangers connect.
 
 ## Build it and try it
+
+You need Linux, `stet`, a C compiler and Python 3. Run these commands in this folder:
 
     stet release wsassembler.stet --lib c -o dist/c
     cc -O2 -Idist/c examples/chat.c dist/c/wsassembler_rt.c dist/c/libwsassembler.a -pthread -o dist/chat
     python3 examples/peer.py dist/chat
 
-examples/chat.c serves one connection without blocking on it, and is the file to start from. The
-peer sends it two fragments with a ping between them, a closing frame, and one message too many:
+The first one proves the library's claims before it builds, which takes several minutes on a new
+machine. To skip the proofs, write `stet build` in place of `stet release`.
+
+examples/chat.c serves one connection without blocking on it, and prints what the peer says. The peer
+sends it two fragments with a ping between them, a closing frame, and one message too many. You should
+see this, where the replies are a pong and a closing frame:
 
     text: Hello, world
     closed: 1000 bye
     replies: 8a 02 68 69 88 02 03 e8
 
-examples/room.c is the one to start from if your daemon talks too. It relays each message to all its
-peers, the sender included, and closes with 1008 any whose queue is full, discarding its backlog.
-Pongs go ahead of that closing frame, so once such a peer has had 1 MiB more of them, the room ignores
-what it sends.
+examples/room.c talks as well as listens. It relays each message to all its peers, the sender included.
+If a peer's queue is full, the room discards that backlog and closes the peer with 1008.
 
     cc -O2 -Idist/c examples/room.c dist/c/wsassembler_rt.c dist/c/libwsassembler.a -pthread -o dist/room
     python3 examples/guests.py dist/room
@@ -30,29 +41,20 @@ Ann says "Hi" and leaves, and then Bob says "Oh" and leaves:
     Ann got: 81 02 48 69 88 02 03 e8
     Bob got: 81 02 48 69 81 02 4f 68 88 02 03 e8
 
-A peer that goes on reading gets all that wasn't discarded and then its closing frame, whatever it
-sends meanwhile. Neither example can see what a TCP peer has read, so both have one rule: a peer that
-doesn't hang up is dropped within about 3 seconds of when its system has acknowledged the closing
-frame. That rule has limits:
-
-- A peer may by then have a receive buffer's worth still to read. If it sends after it's dropped, its
-  connection is reset. Linux still lets it read the rest, though its writes fail, but other systems
-  may not.
-- A peer that stops reading before that frame reaches it is never dropped, since it looks like a slow
-  one.
-- A peer that hangs up its own side is dropped as soon as all is written. The system then delivers the
-  rest, but may give up if the peer takes nothing for minutes.
-- The examples ask Linux what's unacknowledged, by `TIOCOUTQ`. Where that fails, the seconds run from
-  when the closing frame was written, and a slow peer can lose it.
-
-The release proves the claims first, which takes several minutes on a new machine, and its header
-lists them as proved. It still lists one, that the settings never change, as "not proved", though
-`stet prove --list-claims -v` shows that one proved in each method. `stet build` takes the same
-arguments and is quicker, but it runs no proofs, so its header calls every claim "not proved".
+To start your own daemon, copy one of those two, along with examples/sockets.h, which they share.
 
 ## Use it
 
-Keep one `wsassembler_Assembler` for each connection. dist/c/wsassembler.h has the declarations.
+Keep one `wsassembler_Assembler` for each connection, and take it through these steps:
+
+1. Make it with `new`, once the opening handshake is done.
+2. Whenever the socket has bytes, `push` them. Your callback gets each whole message.
+3. Whenever bytes wait, write `output` to the socket, and tell `consume_output` how many it took. This
+   page calls that draining.
+4. Once the status is `closed` or `refused`, drain what waits, and close the socket when that has
+   reached the peer. Then drop the assembler.
+
+These are all the calls, and dist/c/wsassembler.h has their declarations.
 
 | `wsassembler_…` | What it does |
 |-|-|
@@ -83,22 +85,35 @@ that applies. Only messages are turned down for room.
 | `too_big` | The message's frames, with their headers, exceed the send limit. |
 | `full` | Those frames and all the waiting bytes together exceed it. |
 
+### The order of the output
+
 - Pings and pongs leave in the order queued, after any frame that's partly drained, and ahead of all
   the others. The closing frame is last.
+- A daemon that never sends, pings or closes is lent all its replies at once.
 - A discard works in every status, and makes room at once. Pings, pongs and the closing frame stay.
   So does all of a message of which any byte has been drained, which isn't counted, so a send may
   still be `full`.
-- While the status is `closing`, go on pushing and draining. No message is delivered, the peer's
-  frames are still judged, and its pings are answered until the closing frame begins to leave.
-- Once it's `closed` or `refused`, drain what waits, and close the socket once that has reached the
-  peer, as the examples do. A refusal's code is 1009 for an oversized message, 1007 for invalid
+- If you also write frames by hand, begin one only when the output is empty, and finish it before you
+  drain again. Send nothing after the closing frame.
+
+### Ending a connection
+
+- After your own close the status is `closing`, and you should go on pushing and draining. No message
+  is delivered, the peer's frames are still judged, and its pings are answered until the closing frame
+  begins to leave.
+- A peer that breaks a rule is refused. The code is 1009 for an oversized message, 1007 for invalid
   UTF-8, and else 1002, unless you had already closed.
+- In both examples, a peer that goes on reading gets all that wasn't discarded and then its closing
+  frame, whatever it sends meanwhile. Pongs go ahead of that frame, so once the room has closed a peer
+  and given it 1 MiB more of them, it ignores what that peer sends.
+- Neither example can see what a TCP peer has read. So a peer that doesn't hang up is dropped within
+  about 3 seconds of when its system has acknowledged the closing frame. The room waits about 3, and
+  chat.c about 2.
+
+### Mistakes to avoid
+
 - The callback mustn't use or free the same assembler, even to look at its output. To answer at once,
-  use `push_until_message`. Nor may two threads use one at once.
-- Replies have no limit. Stop reading from a peer while too many bytes wait, as the examples do.
-- Neither the library nor the examples time out a peer that stalls, so it's up to you to drop it.
-- If you still write frames by hand, begin one only when the output is empty, and finish it before
-  you drain again. Send nothing after the closing frame.
+  use `push_until_message`. Nor may two threads use one assembler at once.
 - A setting or a count that's out of range aborts the process, as does running out of memory. So
   don't pass a socket's -1 as a count, or more than was lent.
 - `wsassembler_TRY`, in wsassembler_rt.h, catches those, but the assembler is then lost. Don't use it
@@ -190,6 +205,42 @@ void relay(Peer *peers, size_t count, Peer *sender, wsassembler_Pushed *pushed) 
 }
 ```
 
+## Limits
+
+The library leaves these to your daemon:
+
+- Replies have no limit. Stop reading from a peer while too many bytes wait, as the examples do.
+- Neither the library nor the examples time out a peer that stalls, so it's up to you to drop it.
+- A peer that keeps pinging can hold back messages and the closing frame, since each pong goes ahead of
+  them. It never looks stalled, so give a close a deadline.
+- A pong can answer a ping that hasn't left, so a peer that reads nothing can look alive. Give each
+  ping bytes that the peer can't guess.
+
+A discard has these limits:
+
+- It can't take back what a socket holds. On loopback TCP, a stalled peer still read 35,128 lines of
+  120 bytes before its 1008.
+- It reads the header of each waiting message's frames, even those that stay. With 4 MB of a begun
+  message ahead, a discard took 2.5 µs at the default fragment size, but with 5 MB in one-byte
+  fragments it took 13 ms.
+
+The examples have these, and so will a daemon that you copy from them:
+
+- In the room, four peers that each send 1 MiB at once can fill the queue of a peer that keeps up,
+  which is then closed with 1008.
+- chat.c prints text and reasons unescaped, so a peer can forge a line of what it prints.
+- A refused peer that goes on writing can have a write fail before it reads why, since it's dropped
+  after those few seconds.
+- A peer may still have a receive buffer's worth to read when it's dropped. If it then sends, its
+  connection is reset. Linux still lets it read the rest, though its writes fail, but other systems
+  may not.
+- A peer that stops reading before its closing frame reaches it is never dropped, since it looks like a
+  slow one.
+- A peer that hangs up its own side is dropped as soon as all is written. The system then delivers the
+  rest, but may give up if the peer takes nothing for minutes.
+- The examples ask Linux what's unacknowledged, by `TIOCOUTQ`. Where that fails, the seconds run from
+  when the closing frame was written, and a slow peer can lose it.
+
 ## What's proved
 
 These hold of sending, for all settings, however sends, pings, closes, discards, pushes and drains
@@ -261,6 +312,9 @@ built either (src/listener.stet), and rests on the claim below the type in src/o
 - The proofs of sending end at the bytes that the daemon drains. A peer can still lose some of those,
   even the closing frame, if the socket is closed before it has read them.
 - A setting or a count that's out of range is checked at run time, on every call.
+- A release's header lists the claims as proved, except one, that the settings never change. It calls
+  that "not proved", though `stet prove --list-claims -v` shows it proved in each method. `stet build`
+  runs no proofs, so its header calls every claim "not proved".
 
 ## What's only tested
 
@@ -278,10 +332,7 @@ test/hosts.sh runs those, the examples over TCP and Unix sockets, and large stre
 the speed, which on one core of a Xeon was about 50 ns for a 60-byte ASCII message, and 2.5 to 6 GB/s
 for messages of 60 KB. Sending and draining a 60-byte message and a ping took about 150 ns, with
 20,000 messages waiting or 2,000,000. That's an average, since a drain moves what's left of the queue
-once more than that has gone.
+once more than that has gone. Sending and discarding 2,000,000 lines took about 60 ns for each.
 
-A discard reads the header of each waiting message's frames, even those that stay. Sending and
-discarding 2,000,000 lines took about 60 ns for each. With 4 MB of a begun message ahead, a discard
-took 2.5 µs at the default fragment size, but with 5 MB in one-byte fragments it took 13 ms.
-
-slow/release.sh, which the gate doesn't run, tries this page's commands and checks the header.
+To run the proofs and the tests, use `stet prove --thorough` and then `stet test --thorough --scripts`.
+slow/release.sh, which those don't run, tries this page's commands and checks the header.

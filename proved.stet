@@ -30,7 +30,8 @@ pub fn push_once(edit assembler: Assembler, bytes: [u8]) {
 
   claim if old assembler.is_settled() {
     assembler.is_settled()
-      and assembler.has_followed(old assembler, expected)
+      and assembler.reader() == expected.reader
+      and assembler.outbox.has_queued_replies(expected, since: old assembler.outbox)
       and on_message.calls.size == expected.messages.size
   }
 

@@ -147,7 +147,8 @@ export fn Assembler.push(edit self, bytes: [u8], on_message: fn(Kind, [u8])) -> 
   claim result == @state
   claim if old @is_settled() {
     @is_settled()
-      and @has_followed(old self, expected)
+      and @reader() == expected.reader
+      and @outbox.has_queued_replies(expected, since: old @outbox)
       and deliver.calls.size == expected.messages.size
   }
 
@@ -186,6 +187,12 @@ export fn Assembler.push(edit self, bytes: [u8], on_message: fn(Kind, [u8])) -> 
     at += @advance(bytes[at..], on_message) catch violation {
       @end(:refused(violation), violation.close_code)
       prove if old @is_settled() { rest == @so_far() }
+      prove if old @is_settled() {
+        (old @forecast(bytes)).after(deliver.calls.size) == @so_far()
+      }
+
+      prove if old @is_settled() { @reader() == expected.reader }
+      prove if old @is_settled() { @outbox.has_queued_replies(expected, since: old @outbox) }
 
       return @state
     }
@@ -193,6 +200,12 @@ export fn Assembler.push(edit self, bytes: [u8], on_message: fn(Kind, [u8])) -> 
 
   proof rfc.nothing_follows_the_end(@reader(), bytes[at..])
   prove @forecast(bytes[at..]) == @so_far()
+  prove if old @is_settled() {
+    (old @forecast(bytes)).after(deliver.calls.size) == @so_far()
+  }
+
+  prove if old @is_settled() { @reader() == expected.reader }
+  prove if old @is_settled() { @outbox.has_queued_replies(expected, since: old @outbox) }
   @state
 }
 
@@ -548,7 +561,10 @@ fn Assembler.finish_frame(edit self, incoming: Incoming, on_message: fn(Kind, [u
   proved require @incoming == some(incoming) and incoming.remaining == 0 and @is_reading()
 
   claim if (old @reader()).finish_any_frame() returns done {
-    succeeds and @has_followed(old self, done) and deliver.calls.size == done.messages.size
+    succeeds
+      and @reader() == done.reader
+      and @outbox.has_queued_replies(done, since: old @outbox)
+      and deliver.calls.size == done.messages.size
   }
 
   claim if (old @reader()).finish_any_frame() fails violation {
@@ -660,13 +676,6 @@ internal spec fn Assembler.so_far(self) -> rfc.Outcome {
 // What pushing the bytes should add to that.
 spec fn Assembler.forecast(self, bytes: [u8]) -> rfc.Outcome {
   @so_far().then(@reader().read(bytes))
-}
-
-// True if this has become the outcome's reader, and has queued just its replies since `earlier`.
-internal spec fn Assembler.has_followed(self, earlier: Assembler, outcome: rfc.Outcome) -> Bool {
-  @reader() == outcome.reader
-    and @outbox.added.pings_and_pongs == earlier.outbox.added.pings_and_pongs + outcome.pongs
-    and @outbox.added.closing == earlier.outbox.added.closing + outcome.closing
 }
 
 // True if a message is within the limit, and valid if it's text.

@@ -51,6 +51,12 @@ pub spec fn Outbox.only_replied_since(self, earlier: Outbox) -> Bool {
       or not @has_ordinary_frames() and @stretch().starts_with(earlier.stretch()))
 }
 
+// True if the only control frames that have been added since then are the plain reader's replies.
+pub spec fn Outbox.has_queued_replies(self, outcome: rfc.Outcome, since: Outbox) -> Bool {
+  @added.pings_and_pongs == since.added.pings_and_pongs + outcome.pongs
+    and @added.closing == since.added.closing + outcome.closing
+}
+
 pub fn Outbox.new() -> Outbox { Outbox {} }
 
 pub fn Outbox.waiting_size(self) -> Size { @urgent.pending().size + @ordinary.pending().size }

@@ -47,8 +47,6 @@ pub proof fn frame_moves_to_front(heard: Heard, front: [u8], back: [u8]) {
 
   if first_frame(back) is some(frame) and Heard {}.hear(front) is some(so_far) {
     moved = back[..frame.size]
-    prove first_frame(moved) is not none
-
     hearing_goes_on(Heard {}, front, moved)
   }
 }
@@ -67,10 +65,7 @@ pub proof fn front_grows(heard: Heard, front: [u8], back: [u8], urgent: [u8]) {
     ordinary_frames_ignore_pings(so_far, back, all)
     prove so_far.closing.size == 0
     prove first_frame(urgent) == Frame { first: urgent[0], payload: urgent[2..], size: urgent.size }
-    prove [urgent[0], urgent[1]] + urgent[2..] == urgent
-    prove so_far.hear(urgent) == Heard { ..so_far, pings_and_pongs: all } by {
-      unfold so_far.hear(urgent) 2
-    }
+    prove so_far.hear(urgent) == Heard { ..so_far, pings_and_pongs: all }
   }
 }
 
@@ -148,9 +143,7 @@ proof fn continuations_end_the_message(heard: Heard, bytes: [u8], last: Heard) {
     continuations_end_the_message(next, rest, last)
     prove first_frame(first) == some(frame)
     prove heard.hear(first) == some(next)
-    prove bytes[..size] == first + more
     hearing_goes_on(heard, first, more)
-    ordinary_frames_join(first, more)
   }
 }
 

@@ -126,6 +126,7 @@ proof fn frame_is_two_steps(
   rfc.one_part_is_one_step(reader, start)
   rfc.cuts_do_not_matter(reader, start, masked)
   if masked.size == 0 {
+    // An empty frame is finished by its header, so there's no second step.
     rfc.nothing_follows_the_end(begun.reader, masked)
   } else {
     rfc.one_part_is_one_step(begun.reader, masked)

@@ -23,12 +23,14 @@ pub fn ByteQueue.consume(edit self, count: Size) {
   claim @pending() == (old @pending())[count..]
 
   @taken += count
-  if @taken == @bytes.size {
+  left = @bytes.size - @taken
+  if not is_worth_moving(gone: @taken, left) { return }
+  if left > 0 {
+    move_rest(edit @bytes, edit @taken)
+  } else {
     // There's nothing to move, and a small buffer is kept for the next bytes.
     buffer.empty(edit @bytes)
     @taken = 0
-  } else if is_worth_moving(gone: @taken, left: @bytes.size - @taken) {
-    move_rest(edit @bytes, edit @taken)
   }
 }
 

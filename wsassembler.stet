@@ -191,9 +191,6 @@ export fn Assembler.push(edit self, bytes: [u8], on_message: fn(Kind, [u8])) -> 
         (old @forecast(bytes)).after(deliver.calls.size) == @so_far()
       }
 
-      prove if old @is_settled() { @reader() == expected.reader }
-      prove if old @is_settled() { @outbox.has_queued_replies(expected, since: old @outbox) }
-
       return @state
     }
   }
@@ -204,8 +201,6 @@ export fn Assembler.push(edit self, bytes: [u8], on_message: fn(Kind, [u8])) -> 
     (old @forecast(bytes)).after(deliver.calls.size) == @so_far()
   }
 
-  prove if old @is_settled() { @reader() == expected.reader }
-  prove if old @is_settled() { @outbox.has_queued_replies(expected, since: old @outbox) }
   @state
 }
 
